@@ -6,6 +6,8 @@
 
 pub module
 
+part dual
+
 // A rule is a plain value. `==` compares how two rules are written.
 pub type Rule = always_met | never_met | member(Text) | vote(Vote)
 
