@@ -1,0 +1,70 @@
+// Who a rule mentions.
+part of quorum
+
+// Returns the names in the rule, once each, in the order in which they first appear.
+pub fn Rule.members(self) -> List<Text> {
+  claim every name: Text { result.has(name) == mentions(self, name) }
+
+  var names = Set<Text>()
+  collect_members(self, edit names)
+  names.into_list()
+}
+
+fn collect_members(rule: Rule, edit names: Set<Text>) {
+  claim every name: Text {
+    names.has(name) == ((old names).has(name) or mentions(rule, name))
+  }
+
+  match rule {
+    :always_met | :never_met => {}
+    :member(name) => names.add(name)
+    :vote(vote) => for at, seat in vote.seats {
+      invariant every name: Text {
+        names.has(name)
+          == ((old names).has(name) or any i in 0..at { mentions(vote.seats[i].rule, name) })
+      }
+
+      collect_members(seat.rule, edit names)
+    }
+  }
+}
+
+pub spec fn mentions(rule: Rule, name: Text) -> Bool {
+  match rule {
+    :always_met | :never_met => false
+    :member(own) => own == name
+    :vote(vote) => any seat in vote.seats { mentions(seat.rule, name) }
+  }
+}
+
+// A group can do without the names that a rule doesn't mention.
+pub proof fn only_members_count(rule: Rule, group: [Text], other: [Text]) {
+  require every name in group {
+    if mentions(rule, name) { other.has(name) }
+  }
+
+  claim if meets(rule, group) { meets(rule, other) }
+
+  if rule is :vote(vote) {
+    prove every seat in vote.seats {
+      if meets(seat.rule, group) { meets(seat.rule, other) }
+    } by {
+      only_members_count(seat.rule, group, other)
+    }
+  }
+}
+
+// A rule survives a loss exactly when the rest of its members are enough.
+pub proof fn the_rest_decide(rule: Rule, lost: [Text], rest: [Text]) {
+  require every name: Text {
+    if mentions(rule, name) { rest.has(name) != lost.has(name) }
+  }
+
+  claim survives(rule, lost) == meets(rule, rest)
+
+  if rule is :vote(vote) {
+    prove every seat in vote.seats { survives(seat.rule, lost) == meets(seat.rule, rest) } by {
+      the_rest_decide(seat.rule, lost, rest)
+    }
+  }
+}
