@@ -6,7 +6,7 @@
 
 pub module
 
-part dual, membership
+part dual, membership, substitution
 
 // A rule is a plain value. `==` compares how two rules are written.
 pub type Rule = always_met | never_met | member(Text) | vote(Vote)
@@ -47,9 +47,15 @@ pub fn weighted_at_least(needed: Needed, take seats: List<Seat>) -> Rule {
     meets(result, group) == (support(old seats, group) >= needed)
   }
 
+  claim every name: Text {
+    if mentions(result, name) {
+      any seat in old seats { mentions(seat.rule, name) }
+    }
+  }
+
   var missing = needed, open = List<Seat>()
   for at, seat in take seats {
-    invariant every kept in open { not is_settled(kept.rule) }
+    invariant every kept in open { not is_settled(kept.rule) and (old seats).has(kept) }
     invariant every group: List<Text> {
       support(open, group) - missing == support((old seats)[..at], group) - needed
     }
