@@ -5,9 +5,15 @@ part of quorum
 pub fn Rule.members(self) -> List<Text> {
   claim every name: Text { result.has(name) == mentions(self, name) }
 
+  @member_set().into_list()
+}
+
+fn Rule.member_set(self) -> Set<Text> {
+  claim every name: Text { result.has(name) == mentions(self, name) }
+
   var names = Set<Text>()
   collect_members(self, edit names)
-  names.into_list()
+  names
 }
 
 fn collect_members(rule: Rule, edit names: Set<Text>) {
@@ -29,11 +35,38 @@ fn collect_members(rule: Rule, edit names: Set<Text>) {
   }
 }
 
+// Chooses the member that a search decides next. Following the heaviest seat settles votes soonest,
+// and finishes one site before starting another, which leaves few different rules to remember.
+fn Rule.leading_member(self) -> Text {
+  require not is_settled(self)
+  claim mentions(self, result)
+
+  match self {
+    :member(name) => name
+    :vote(vote) => {
+      heaviest = vote.seats.max_by(seat => seat.weight) else panic("a vote has seats")
+      heaviest.rule.leading_member()
+    }
+    :always_met | :never_met => never
+  }
+}
+
 pub spec fn mentions(rule: Rule, name: Text) -> Bool {
   match rule {
     :always_met | :never_met => false
     :member(own) => own == name
     :vote(vote) => any seat in vote.seats { mentions(seat.rule, name) }
+  }
+}
+
+// How many times a rule names a member. Searches end because fixing a member lowers it.
+pub spec fn mention_count(rule: Rule) -> Int {
+  claim result >= 0
+
+  match rule {
+    :always_met | :never_met => 0
+    :member(_) => 1
+    :vote(vote) => vote.seats.sum(seat => mention_count(seat.rule))
   }
 }
 
@@ -65,6 +98,17 @@ pub proof fn the_rest_decide(rule: Rule, lost: [Text], rest: [Text]) {
   if rule is :vote(vote) {
     prove every seat in vote.seats { survives(seat.rule, lost) == meets(seat.rule, rest) } by {
       the_rest_decide(seat.rule, lost, rest)
+    }
+  }
+}
+
+// Only `always_met` is met by nobody.
+proof fn nobody_is_not_enough(rule: Rule) {
+  claim meets(rule, []) == (rule is :always_met)
+
+  if rule is :vote(vote) {
+    prove every seat in vote.seats { not meets(seat.rule, []) } by {
+      nobody_is_not_enough(seat.rule)
     }
   }
 }

@@ -6,7 +6,7 @@
 
 pub module
 
-part dual, membership, substitution
+part dual, membership, substitution, implication
 
 // A rule is a plain value. `==` compares how two rules are written.
 pub type Rule = always_met | never_met | member(Text) | vote(Vote)
@@ -53,12 +53,17 @@ pub fn weighted_at_least(needed: Needed, take seats: List<Seat>) -> Rule {
     }
   }
 
+  claim mention_count(result) <= (old seats).sum(seat => mention_count(seat.rule))
+
   var missing = needed, open = List<Seat>()
   for at, seat in take seats {
     invariant every kept in open { not is_settled(kept.rule) and (old seats).has(kept) }
     invariant every group: List<Text> {
       support(open, group) - missing == support((old seats)[..at], group) - needed
     }
+
+    invariant open.sum(kept => mention_count(kept.rule))
+      == (old seats)[..at].sum(done => mention_count(done.rule))
 
     match seat.rule {
       :always_met => missing -= seat.weight

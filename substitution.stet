@@ -18,6 +18,8 @@ pub fn Rule.with_present(self, names: [Text]) -> Rule {
     if mentions(result, name) { mentions(self, name) and not names.has(name) }
   }
 
+  claim is_shortened(self, names, result)
+
   @replacing(names, :always_met)
 }
 
@@ -29,7 +31,34 @@ pub fn Rule.with_absent(self, names: [Text]) -> Rule {
     if mentions(result, name) { mentions(self, name) and not names.has(name) }
   }
 
+  claim is_shortened(self, names, result)
+
   @replacing(names, :never_met)
+}
+
+// Returns what's left of the rule if a member is present, and what's left if they're absent.
+fn Rule.split(self, name: Text) -> (Rule, Rule) {
+  claim every group: List<Text> {
+    meets(self, group) == meets(if group.has(name) { result.0 } else { result.1 }, group)
+  }
+
+  claim every group: List<Text> { meets(result.0, group) == meets(self, group + [name]) }
+  claim every other: Text {
+    if mentions(result.0, other) or mentions(result.1, other) {
+      mentions(self, other) and other != name
+    }
+  }
+
+  claim is_shortened(self, [name], result.0) and is_shortened(self, [name], result.1)
+
+  prove every group: List<Text> {
+    meets(self, group) == meets(self, with_attendance(group, [name], group.has(name)))
+  } by {
+    more_is_enough(self, group, with_attendance(group, [name], group.has(name)))
+    more_is_enough(self, with_attendance(group, [name], group.has(name)), group)
+  }
+
+  (@with_present([name]), @with_absent([name]))
 }
 
 fn Rule.replacing(self, names: [Text], replacement: Rule) -> Rule {
@@ -42,6 +71,8 @@ fn Rule.replacing(self, names: [Text], replacement: Rule) -> Rule {
       mentions(replacement, name) or (mentions(self, name) and not names.has(name))
     }
   }
+
+  claim if is_settled(replacement) { is_shortened(self, names, result) }
 
   match self {
     :always_met | :never_met => self
@@ -60,6 +91,18 @@ fn Rule.replacing(self, names: [Text], replacement: Rule) -> Rule {
               mentions(replacement, name) or (mentions(self, name) and not names.has(name))
             }
           }
+        }
+
+        invariant if is_settled(replacement) {
+          seats.sum(done => mention_count(done.rule))
+              + (if any name in names {
+                any i in 0..at { mentions(vote.seats[i].rule, name) }
+              } {
+                1
+              } else {
+                0
+              })
+            <= vote.seats[..at].sum(done => mention_count(done.rule))
         }
 
         seats.push(Seat { weight: seat.weight, rule: seat.rule.replacing(names, replacement) })
@@ -81,4 +124,11 @@ pub spec fn all_but(group: [Text], names: [Text]) -> [Text] {
   }
 
   group.filter(name => not names.has(name))
+}
+
+// Whether fixing these names left the rule no longer, and shorter if it mentioned one.
+pub spec fn is_shortened(rule: Rule, names: [Text], rest: Rule) -> Bool {
+  mention_count(rest) <= mention_count(rule) and every name in names {
+    if mentions(rule, name) { mention_count(rest) < mention_count(rule) }
+  }
 }
