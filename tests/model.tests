@@ -86,3 +86,16 @@ pub fn names_of(group: Int) -> List<Text> {
 
   names
 }
+
+pub fn group_of(names: [Text]) -> Int {
+  names.sum(name => 1 << (people.find(name) else panic("{name} isn't one of the people")))
+}
+
+// Whether a group is enough, and no other group inside it is.
+pub fn Plan.is_minimal(self, group: Int) -> Bool {
+  for inner in 0..group {
+    if (inner & group) == inner and @accepts(inner) { return false }
+  }
+
+  @accepts(group)
+}
