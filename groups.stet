@@ -1,0 +1,98 @@
+// Reducing a rule to its smallest sufficient groups.
+part of quorum
+
+// Returns each sufficient group that has no member to spare. The names in a group are sorted, and
+// so are the groups, shortest first, so equivalent rules give equal lists.
+//
+// Careful: there can be very many. A majority of 15 has 6,435, and one of 25 has over five million.
+pub fn Rule.minimal_groups(self) -> List<List<Text>> {
+  claim are_minimal_groups(self, result)
+
+  var search = GroupSearch {}
+  found = search.find(self)
+  var groups = found.map(group => group.sorted())
+  prove every at, group in groups { is_minimal(self, group) } by {
+    order_is_ignored(self, found[at], group)
+  }
+
+  prove every at, group in groups { is_within(group, found[at]) }
+  prove are_minimal_groups(self, groups)
+  groups.sort_by(group => (group.size, group[..]))
+  groups
+}
+
+type GroupSearch { known: Map<Rule, List<List<Text>>> = Map() }
+  claim every rule, groups in @known { are_minimal_groups(rule, groups) }
+
+// allow(deep-input): Each call fixes a member, so it goes no deeper than the rule has members.
+fn GroupSearch.find(edit self, rule: Rule) -> List<List<Text>> {
+  claim are_minimal_groups(rule, result)
+  claim terminates
+  decreases mention_count(rule)
+
+  if rule is :never_met { return [] }
+  if rule is :always_met { return [[]] }
+  if @known.get(rule) is some(groups) { return copy groups }
+
+  name = rule.leading_member()
+  (if_present, if_absent) = rule.split(name)
+  without = @find(if_absent)
+  rests = @find(if_present)
+  prove every group in without { is_minimal(rule, group) } by {
+    only_needed(if_absent, group, name)
+  }
+
+  // The member joins only the groups that aren't enough without them.
+  var groups = copy without
+  for at, rest in rests {
+    invariant every group in groups { is_minimal(rule, group) }
+    invariant every group in without { groups.has(group) }
+    invariant every i in 0..at { meets(if_absent, rests[i]) or groups.has(rests[i] + [name]) }
+
+    if if_absent.accepts(rest) { continue }
+    proof only_needed(if_present, rest, name)
+    prove every own in rest + [name] { not meets(rule, all_but(rest + [name], [own])) } by {
+      more_is_enough(
+        rule,
+        all_but(rest + [name], [own]),
+        if own == name { rest } else { all_but(rest, [own]) + [name] },
+      )
+    }
+
+    groups.push(rest + [name])
+  }
+
+  @known[rule] = groups
+  groups
+}
+
+// Whether these groups are each minimal, and every sufficient group contains one of them.
+pub spec fn are_minimal_groups(rule: Rule, groups: [List<Text>]) -> Bool {
+  (every group in groups { is_minimal(rule, group) }) and every enough: List<Text> {
+    if meets(rule, enough) {
+      any group in groups { is_within(group, enough) }
+    }
+  }
+}
+
+pub spec fn is_within(group: [Text], larger: [Text]) -> Bool {
+  every name in group { larger.has(name) }
+}
+
+// A minimal group has nobody whom the rule doesn't mention.
+proof fn only_needed(rule: Rule, group: [Text], name: Text) {
+  require is_minimal(rule, group), not mentions(rule, name)
+  claim not group.has(name)
+
+  only_members_count(rule, group, all_but(group, [name]))
+}
+
+proof fn order_is_ignored(rule: Rule, group: [Text], reordered: [Text]) {
+  require is_minimal(rule, group), is_within(group, reordered), is_within(reordered, group)
+  claim is_minimal(rule, reordered)
+
+  more_is_enough(rule, group, reordered)
+  prove every name in reordered { not meets(rule, all_but(reordered, [name])) } by {
+    more_is_enough(rule, all_but(reordered, [name]), all_but(group, [name]))
+  }
+}
