@@ -1,0 +1,86 @@
+// How few members can meet a rule, and how few can block it.
+part of quorum
+
+// `up_to(0)` is a rule that needs some member. `never_met` is one that fails with nobody lost, and
+// `unlimited` one that needs nobody.
+pub type Losses = never_met | up_to(Size) | unlimited
+
+// Returns how many members can be lost, whichever they are, with the rest still enough.
+pub fn Rule.losses_survived(self) -> Losses {
+  claim match result {
+    :never_met => not survives(self, [])
+    :up_to(count) => (every lost: List<Text> {
+      if lost.size <= count { survives(self, lost) }
+    }) and any lost: List<Text> { lost.size == count + 1 and not survives(self, lost) }
+    :unlimited => every lost: List<Text> { survives(self, lost) }
+  }
+
+  blockers = @shortest_blocking_group() else return :unlimited
+  if blockers.is_empty() { :never_met } else { :up_to(blockers.size - 1) }
+}
+
+// Returns one of the shortest groups whose loss stops the rule, or none if it's always met.
+pub fn Rule.shortest_blocking_group(self) -> List<Text>? {
+  claim if result is some(blockers) { not survives(self, blockers) }
+  claim every lost: List<Text> {
+    if not survives(self, lost) { result is some(blockers) and blockers.size <= lost.size }
+  }
+
+  @dual().shortest_group()
+}
+
+// Returns one of the shortest sufficient groups, sorted, or none if the rule is never met.
+pub fn Rule.shortest_group(self) -> List<Text>? {
+  claim is_shortest(self, result)
+
+  var search = ShortestSearch {}
+  var group = try search.find(self)
+  spec found = group
+  group.sort()
+  proof more_is_enough(self, found, group)
+  group
+}
+
+type ShortestSearch { known: Map<Rule, List<Text>?> = Map() }
+  claim every rule, group in @known { is_shortest(rule, group) }
+
+// allow(deep-input): Each call fixes a member, so it goes no deeper than the rule has members.
+fn ShortestSearch.find(edit self, rule: Rule) -> List<Text>? {
+  claim is_shortest(rule, result)
+  claim terminates
+  decreases mention_count(rule)
+
+  if rule is :never_met { return none }
+  if rule is :always_met { return [] }
+  if @known.get(rule) is some(group) { return copy group }
+
+  name = rule.leading_member()
+  (if_present, if_absent) = rule.split(name)
+  others = @find(if_present)
+  prove every group: List<Text> {
+    if meets(rule, group) and group.has(name) { others is some(rest) and rest.size < group.size }
+  } by {
+    only_members_count(if_present, group, all_but(group, [name]))
+    prove all_but(group, [name]).size < group.size
+  }
+
+  var best = @find(if_absent)
+  if best is some(group) {
+    proof only_members_count(if_absent, group, all_but(group, [name]))
+    proof more_is_enough(rule, all_but(group, [name]), group)
+  }
+
+  if others is some(rest) and not (best is some(group) and group.size <= rest.size) {
+    best = rest + [name]
+  }
+
+  @known[rule] = best
+  best
+}
+
+// Whether `best` is enough and no sufficient group is shorter, or else no group is enough.
+pub spec fn is_shortest(rule: Rule, best: List<Text>?) -> Bool {
+  (if best is some(found) { meets(rule, found) }) and every group: List<Text> {
+    if meets(rule, group) { best is some(found) and found.size <= group.size }
+  }
+}
