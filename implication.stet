@@ -49,7 +49,7 @@ fn CounterexampleSearch.find(edit self, premise: Rule, goal: Rule) -> List<Text>
   claim terminates
   decreases mention_count(premise) + mention_count(goal)
 
-  if premise is :never_met or goal is :always_met { return none }
+  if plainly_implies(premise, goal) { return none }
   proof nobody_is_not_enough(goal)
   if premise is :always_met { return [] }
 

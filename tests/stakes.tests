@@ -1,0 +1,35 @@
+// Votes with so many large, uneven weights that trying their groups would never finish.
+import quorum { Seat, all_of, majority, member, weighted_at_least, weighted_majority }
+import random
+
+fn stakes(prefix: Str, count: Size) -> List<Seat> {
+  var rng = random.new(1)
+  List.filled_by(count, at => Seat {
+    weight: 1 + rng.below(1_000_000_000),
+    rule: member("{prefix}{at}"),
+  })
+}
+
+test "two majorities of the same stakes overlap, in whatever order they're listed" {
+  seats = stakes("holder", 80)
+  expect weighted_majority(seats).always_overlaps(weighted_majority(seats.reversed()))
+}
+
+test "two fifths of the stakes can be had twice" {
+  seats = stakes("holder", 80)
+  rule = weighted_at_least(seats.sum(seat => seat.weight) * 2 / 5, seats)
+  expect not rule.always_overlaps(rule)
+}
+
+test "a majority of houses overlaps itself" {
+  rule = majority(["a", "b", "c"].map(house => weighted_majority(stakes(house, 40))))
+  expect rule.always_overlaps(rule)
+}
+
+test "a joint rule overlaps the rules that it joins" {
+  before = weighted_majority(stakes("holder", 60))
+  after = weighted_majority(stakes("holder", 65))
+  joint = all_of([before, after])
+  expect joint.always_overlaps(before) and after.always_overlaps(joint)
+  expect joint.always_overlaps(joint)
+}
