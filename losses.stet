@@ -57,6 +57,12 @@ fn ShortestSearch.find(edit self, rule: Rule) -> List<Text>? {
   name = rule.leading_member()
   (if_present, if_absent) = rule.split(name)
   others = @find(if_present)
+
+  // A group that leaves this member out may as well leave out those whom it could replace, since
+  // swapping one for this member gives a group of the same size that `others` already covers.
+  replaceable = replaceable_members(lighter_neighbors(rule, name), if_present, if_absent)
+  var best = @find(if_absent.with_absent(replaceable))
+
   prove every group: List<Text> {
     if meets(rule, group) and group.has(name) { others is some(rest) and rest.size < group.size }
   } by {
@@ -64,9 +70,28 @@ fn ShortestSearch.find(edit self, rule: Rule) -> List<Text>? {
     prove all_but(group, [name]).size < group.size
   }
 
-  var best = @find(if_absent)
+  prove every group: List<Text> {
+    every other in replaceable {
+      if meets(if_absent, group) and group.has(other) {
+        others is some(rest) and rest.size < group.size
+      }
+    }
+  } by {
+    more_is_enough(if_absent, group, group + [other])
+    prove meets(if_present, all_but(group, [other]))
+    prove all_but(group, [other]).size < group.size
+  }
+
+  prove every group: List<Text> {
+    if meets(if_absent, group) and not share_a_member(replaceable, group) {
+      best is some(found) and found.size <= group.size
+    }
+  } by {
+    more_is_enough(if_absent, group, all_but(group, replaceable))
+  }
+
   if best is some(group) {
-    proof only_members_count(if_absent, group, all_but(group, [name]))
+    proof only_members_count(if_absent, all_but(group, replaceable), all_but(group, [name]))
     proof more_is_enough(rule, all_but(group, [name]), group)
   }
 
@@ -76,6 +101,45 @@ fn ShortestSearch.find(edit self, rule: Rule) -> List<Text>? {
 
   @known[rule] = best
   best
+}
+
+// Returns those who sit in a vote beside this member, with less weight.
+fn lighter_neighbors(rule: Rule, name: Text) -> List<Text> {
+  var names = List<Text>()
+  if rule is :vote(vote) {
+    own = vote.seats.first_where(seat => seat.rule is :member(other) and other == name)
+    for seat in vote.seats {
+      if seat.rule is :member(other) {
+        if own is some(held) and seat.weight < held.weight { names.push(other) }
+      } else {
+        names.append(lighter_neighbors(seat.rule, name))
+      }
+    }
+  }
+
+  names
+}
+
+// Returns the candidates who plainly do no more for a rule than the member that it was split on.
+fn replaceable_members(candidates: [Text], if_present: Rule, if_absent: Rule) -> List<Text> {
+  claim every name in result { is_replaceable(name, if_present, if_absent) }
+
+  var names = List<Text>()
+  for name in candidates {
+    invariant every done in names { is_replaceable(done, if_present, if_absent) }
+
+    if plainly_implies(if_absent.with_present([name]), if_present.with_absent([name])) {
+      names.push(name)
+    }
+  }
+
+  names
+}
+
+spec fn is_replaceable(name: Text, if_present: Rule, if_absent: Rule) -> Bool {
+  every group: List<Text> {
+    if meets(if_absent, group + [name]) { meets(if_present, all_but(group, [name])) }
+  }
 }
 
 // Whether `best` is enough and no sufficient group is shorter, or else no group is enough.

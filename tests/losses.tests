@@ -59,3 +59,12 @@ test "the losses survived are one fewer than the fewest that stop the model" (se
 
   expect plan.rule().losses_survived() == expected
 }
+
+test "a light member who has a second seat isn't passed over for a heavy one" {
+  vote = quorum.weighted_at_least(1, [
+    Seat { weight: 9, rule: member("heavy") },
+    Seat { weight: 1, rule: member("light") },
+  ])
+
+  expect all_of([vote, member("light")]).shortest_group() == ["light"]
+}

@@ -33,3 +33,21 @@ test "a joint rule overlaps the rules that it joins" {
   expect joint.always_overlaps(before) and after.always_overlaps(joint)
   expect joint.always_overlaps(joint)
 }
+
+// How many of the heaviest seats it takes to hold at least half of the weight.
+fn fewest_to_block(seats: [Seat]) -> Int {
+  var left = seats.map(seat => seat.weight).sorted()
+  total = left.sum()
+  while 2 * left.sum() > total { _ = left.pop() }
+  seats.size - left.size
+}
+
+test "the worst losses are the heaviest stakes" {
+  seats = stakes("holder", 60)
+  expect weighted_majority(seats).losses_survived() == :up_to(fewest_to_block(seats) - 1)
+}
+
+test "it takes two of three houses to block" {
+  rule = majority(["a", "b", "c"].map(house => weighted_majority(stakes(house, 25))))
+  expect rule.losses_survived() == :up_to(2 * fewest_to_block(stakes("a", 25)) - 1)
+}
