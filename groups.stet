@@ -8,7 +8,7 @@ part of quorum
 pub fn Rule.minimal_groups(self) -> List<List<Text>> {
   claim are_minimal_groups(self, result)
 
-  var search = GroupSearch {}
+  var search = GroupSearch { order: search_order(self) }
   found = search.find(self)
   var groups = found.map(group => group.sorted())
   prove every at, group in groups { is_minimal(self, group) } by {
@@ -21,7 +21,7 @@ pub fn Rule.minimal_groups(self) -> List<List<Text>> {
   groups
 }
 
-type GroupSearch { known: Map<Rule, List<List<Text>>> = Map() }
+type GroupSearch { order: List<Text>, known: Map<Rule, List<List<Text>>> = Map() }
   claim every rule, groups in @known { are_minimal_groups(rule, groups) }
 
 // allow(deep-input): Each call fixes a member, so it goes no deeper than the rule has members.
@@ -34,7 +34,7 @@ fn GroupSearch.find(edit self, rule: Rule) -> List<List<Text>> {
   if rule is :always_met { return [[]] }
   if @known.get(rule) is some(groups) { return copy groups }
 
-  name = rule.leading_member()
+  name = next_member(rule, @order)
   (if_present, if_absent) = rule.split(name)
   without = @find(if_absent)
   rests = @find(if_present)

@@ -27,11 +27,11 @@ fn counterexample(premise: Rule, goal: Rule) -> List<Text>? {
     entails(premise, goal)
   }
 
-  var search = CounterexampleSearch {}
+  var search = CounterexampleSearch { order: search_order(premise) }
   search.find(premise, goal)
 }
 
-type CounterexampleSearch { cleared: Set<(Rule, Rule)> = Set() }
+type CounterexampleSearch { order: List<Text>, cleared: Set<(Rule, Rule)> = Set() }
   claim every pair in @cleared { entails(pair.0, pair.1) }
 
 // allow(deep-input): Each call fixes a member, so it goes no deeper than the rules have members.
@@ -86,7 +86,7 @@ fn CounterexampleSearch.find(edit self, premise: Rule, goal: Rule) -> List<Text>
   pair = (copy premise, copy goal)
   if @cleared.has(pair) { return none }
 
-  name = premise.leading_member()
+  name = next_member(premise, @order)
   (premise_with, premise_without) = premise.split(name)
   (goal_with, goal_without) = goal.split(name)
   if @find(premise_with, goal_with) is some(group) { return group + [name] }

@@ -33,7 +33,7 @@ pub fn Rule.shortest_blocking_group(self) -> List<Text>? {
 pub fn Rule.shortest_group(self) -> List<Text>? {
   claim is_shortest(self, result)
 
-  var search = ShortestSearch {}
+  var search = ShortestSearch { order: search_order(self) }
   var group = try search.find(self)
   spec found = group
   group.sort()
@@ -41,7 +41,7 @@ pub fn Rule.shortest_group(self) -> List<Text>? {
   group
 }
 
-type ShortestSearch { known: Map<Rule, List<Text>?> = Map() }
+type ShortestSearch { order: List<Text>, known: Map<Rule, List<Text>?> = Map() }
   claim every rule, group in @known { is_shortest(rule, group) }
 
 // allow(deep-input): Each call fixes a member, so it goes no deeper than the rule has members.
@@ -54,7 +54,7 @@ fn ShortestSearch.find(edit self, rule: Rule) -> List<Text>? {
   if rule is :always_met { return [] }
   if @known.get(rule) is some(group) { return copy group }
 
-  name = rule.leading_member()
+  name = next_member(rule, @order)
   (if_present, if_absent) = rule.split(name)
   others = @find(if_present)
 

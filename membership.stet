@@ -35,22 +35,6 @@ fn collect_members(rule: Rule, edit names: Set<Text>) {
   }
 }
 
-// Chooses the member that a search decides next. Following the heaviest seat settles votes soonest,
-// and finishes one site before starting another, which leaves few different rules to remember.
-fn Rule.leading_member(self) -> Text {
-  require not is_settled(self)
-  claim mentions(self, result)
-
-  match self {
-    :member(name) => name
-    :vote(vote) => {
-      heaviest = vote.seats.max_by(seat => seat.weight) else panic("a vote has seats")
-      heaviest.rule.leading_member()
-    }
-    :always_met | :never_met => never
-  }
-}
-
 pub spec fn mentions(rule: Rule, name: Text) -> Bool {
   match rule {
     :always_met | :never_met => false

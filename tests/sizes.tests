@@ -1,0 +1,37 @@
+// Rules with far too many groups to try, whose answers are known from their shape.
+import quorum { Rule, all_of, any_of, majority, members }
+
+fn numbered(count: Size, name: fn(Int) -> Text) -> List<Rule> {
+  members(List.filled_by(count, at => name(at)))
+}
+
+fn a_full_row(side: Size) -> Rule {
+  any_of(List.filled_by(side, row => all_of(numbered(side, column => "{row},{column}"))))
+}
+
+fn a_full_column(side: Size) -> Rule {
+  any_of(List.filled_by(side, column => all_of(numbered(side, row => "{row},{column}"))))
+}
+
+test "a row of a grid meets every column, but not every row" {
+  expect a_full_row(10).always_overlaps(a_full_column(10))
+  expect not a_full_row(10).always_overlaps(a_full_row(10))
+}
+
+test "a row and a column together can be had in 36 ways, and stopped by a diagonal" {
+  cross = all_of([a_full_row(6), a_full_column(6)])
+  groups = cross.minimal_groups()
+  expect groups.size == 36 and groups.all(group => group.size == 11)
+  expect cross.always_overlaps(cross) and cross.losses_survived() == :up_to(5)
+}
+
+test "seven sites of seven survive any fifteen losses" {
+  rule = majority(List.filled_by(7, site => majority(numbered(7, at => "{site}-{at}"))))
+  expect rule.always_overlaps(rule) and rule.losses_survived() == :up_to(15)
+}
+
+test "a large cluster can add one member in a step, but not two" {
+  before = majority(numbered(51, at => "node{at}"))
+  expect before.always_overlaps(majority(numbered(52, at => "node{at}")))
+  expect not before.always_overlaps(majority(numbered(53, at => "node{at}")))
+}
