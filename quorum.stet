@@ -6,7 +6,7 @@
 
 pub module
 
-part dual, membership, substitution, implication, overlap, groups, losses, shortcut, order
+part dual, membership, substitution, implication, overlap, groups, losses, shortcut, order, showing
 
 // A rule is a plain value. `==` compares how two rules are written.
 pub type Rule = always_met | never_met | member(Text) | vote(Vote)
