@@ -7,6 +7,7 @@ part of quorum
 // Careful: there can be very many. A majority of 15 has 6,435, and one of 25 has over five million.
 pub fn Rule.minimal_groups(self) -> List<List<Text>> {
   claim are_minimal_groups(self, result)
+  claim terminates
 
   var search = GroupSearch { order: search_order(self) }
   found = search.find(self)

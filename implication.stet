@@ -8,6 +8,7 @@ part of quorum
 // Returns true if every group that's enough for this rule is enough for the other.
 pub fn Rule.implies(self, other: Rule) -> Bool {
   claim result == entails(self, other)
+  claim terminates
 
   counterexample(self, other) is none
 }

@@ -15,6 +15,8 @@ pub fn Rule.losses_survived(self) -> Losses {
     :unlimited => every lost: List<Text> { survives(self, lost) }
   }
 
+  claim terminates
+
   blockers = @shortest_blocking_group() else return :unlimited
   if blockers.is_empty() { :never_met } else { :up_to(blockers.size - 1) }
 }

@@ -13,6 +13,8 @@ pub fn Rule.overlap(self, other: Rule) -> Overlap {
     is_minimal(self, first) and is_minimal(other, second) and not share_a_member(first, second)
   }
 
+  claim terminates
+
   // The rules overlap if whoever meets this one also blocks the other.
   blockers = other.dual()
   group = counterexample(self, blockers) else {

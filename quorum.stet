@@ -6,6 +6,8 @@
 
 pub module
 
+must only panic explicitly
+
 part dual, membership, substitution, implication, overlap, groups, losses, shortcut, order, showing
 
 // A rule is a plain value. `==` compares how two rules are written.
