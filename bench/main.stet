@@ -1,0 +1,57 @@
+// Times the package on the rules that README.md gives times for.
+import quorum { Rule, Seat, all_of, any_of, majority, members }
+import random
+
+fn numbered(count: Size, name: fn(Int) -> Text) -> List<Rule> {
+  members(List.filled_by(count, at => name(at)))
+}
+
+fn cluster(count: Size) -> Rule { majority(numbered(count, at => "node{at}")) }
+
+fn sites(side: Size) -> Rule {
+  majority(List.filled_by(side, site => majority(numbered(side, at => "{site}-{at}"))))
+}
+
+// A whole row and a whole column of a grid.
+fn cross(side: Size) -> Rule {
+  rows = List.filled_by(side, row => all_of(numbered(side, column => "{row},{column}")))
+  columns = List.filled_by(side, column => all_of(numbered(side, row => "{row},{column}")))
+  all_of([any_of(rows), any_of(columns)])
+}
+
+fn stakes(count: Size) -> List<Seat> {
+  var rng = random.new(1)
+  numbered(count, at => "holder{at}").map(rule => Seat { weight: 1 + rng.below(1 << 40), rule })
+}
+
+// Two separate groups meet this only if the stakes can be split exactly in half.
+fn half_of_the_stakes(count: Size) -> Rule {
+  seats = stakes(count).map(seat => Seat { ..seat, weight: 2 * seat.weight })
+  quorum.weighted_at_least(seats.sum(seat => seat.weight) / 2, seats)
+}
+
+fn time(question: Str, answer: fn() -> Text) {
+  start = Clock.monotonic()
+  Console.print("  {question}: {answer()}, in {Clock.monotonic() - start}")
+}
+
+fn time_checks(title: Str, rule: Rule) {
+  Console.print(title)
+  time("overlaps itself", () => "{rule.always_overlaps(rule)}")
+  time("losses survived", () => "{rule.losses_survived()}")
+}
+
+fn time_groups(title: Str, rule: Rule) {
+  Console.print(title)
+  time("smallest groups", () => "{rule.minimal_groups().size}")
+}
+
+fn main() {
+  time_checks("A majority of 101", cluster(101))
+  time_checks("11 sites of 11", sites(11))
+  time_checks("A majority of 100 uneven stakes", quorum.weighted_majority(stakes(100)))
+  time_checks("A row and a column of a 7 by 7 grid", cross(7))
+  time_checks("Half of 24 uneven stakes", half_of_the_stakes(24))
+  time_groups("A majority of 21", cluster(21))
+  time_groups("A row and a column of a 7 by 7 grid", cross(7))
+}
