@@ -7,7 +7,7 @@
 - **Is exactly half a majority?** We say no. A tie isn't enough, so two majorities always overlap.
 - **What if a rule lists a member twice?** We count both seats, since that is also what happens when
   one member is substituted for another, as a proxy.
-- **How many members is "modest"?** We set no limit, and aim at a hundred or so.
+- **How many members is "modest"?** We set no limit. README.md gives the sizes that are practical.
 
 ## Rules that must always hold
 1. A group is enough exactly when the rule, as I wrote it, says so. Nesting, substituting and fixing
@@ -20,3 +20,15 @@
 5. The smallest groups are the whole rule: each is enough, none has a member to spare, and every
    sufficient group contains one.
 6. If I'm told that a rule survives n losses, it survives any n, and some n + 1 stop it.
+
+## Other rules that a user would notice
+- A vote that needs more weight than it has isn't an error. It is never met.
+- A negative weight, count or threshold is the caller's mistake, and panics.
+- A seat of weight 0 is allowed. Its members are listed, and never matter.
+- A rule is simplified as it's built. A settled seat is dropped, a settled vote becomes `:always_met`
+  or `:never_met`, and a vote of one seat becomes that seat's rule. So `members()` may leave out a
+  name that was given.
+- Substituting or fixing a name that the rule doesn't mention changes nothing. That includes a member
+  who has already been fixed.
+- Where several groups are equally good as an answer, the same rules always give the same one, but
+  which one isn't promised.

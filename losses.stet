@@ -1,8 +1,8 @@
 // How few members can meet a rule, and how few can block it.
 part of quorum
 
-// `up_to(0)` is a rule that needs some member. `never_met` is one that fails with nobody lost, and
-// `unlimited` one that needs nobody.
+// `up_to(0)` means that there's a member whom the rule can't do without. A rule that's `never_met`
+// fails with nobody lost, and one that's always met survives `unlimited` losses.
 pub type Losses = never_met | up_to(Size) | unlimited
 
 // Returns how many members can be lost, whichever they are, with the rest still enough.
