@@ -60,7 +60,7 @@ A rule that's never met overlaps every rule, since it has no group to show. So c
 `losses_survived()` too before you rely on a rule.
 
 ## How large a rule can be
-There's no limit, and `accepts` and `dual` take time in proportion to the rule. But the searches are
+There's no limit, and `accepts` and `dual` are a single pass over the rule. But the searches are
 exact, and on an awkward rule their time and memory grow exponentially, so don't run them on rules
 from someone you don't trust. These times are from bench/main.stet.
 

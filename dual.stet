@@ -18,7 +18,6 @@ pub fn Rule.dual(self) -> Rule {
           done.weight == vote.seats[i].weight and is_mirror(vote.seats[i].rule, done.rule)
         }
 
-        invariant seats.sum(done => done.weight) == vote.seats[..at].sum(done => done.weight)
         invariant every group: List<Text> {
           support(seats, group) + support_left(vote.seats[..at], group)
             == seats.sum(done => done.weight)

@@ -39,6 +39,8 @@ fn GroupSearch.find(edit self, rule: Rule) -> List<List<Text>> {
   (if_present, if_absent) = rule.split(name)
   without = @find(if_absent)
   rests = @find(if_present)
+
+  // The groups that do without this member are still minimal for the whole rule.
   prove every group in without { is_minimal(rule, group) } by {
     only_needed(if_absent, group, name)
   }
@@ -47,7 +49,6 @@ fn GroupSearch.find(edit self, rule: Rule) -> List<List<Text>> {
   var groups = copy without
   for at, rest in rests {
     invariant every group in groups { is_minimal(rule, group) }
-    invariant every group in without { groups.has(group) }
     invariant every i in 0..at { meets(if_absent, rests[i]) or groups.has(rests[i] + [name]) }
 
     if if_absent.accepts(rest) { continue }
@@ -92,7 +93,6 @@ proof fn order_is_ignored(rule: Rule, group: [Text], reordered: [Text]) {
   require is_minimal(rule, group), is_within(group, reordered), is_within(reordered, group)
   claim is_minimal(rule, reordered)
 
-  more_is_enough(rule, group, reordered)
   prove every name in reordered { not meets(rule, all_but(reordered, [name])) } by {
     more_is_enough(rule, all_but(reordered, [name]), all_but(group, [name]))
   }

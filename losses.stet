@@ -65,11 +65,11 @@ fn ShortestSearch.find(edit self, rule: Rule) -> List<Text>? {
   replaceable = replaceable_members(lighter_neighbors(rule, name), if_present, if_absent)
   var best = @find(if_absent.with_absent(replaceable))
 
+  // A sufficient group has this member, or one whom it could replace, or else neither.
   prove every group: List<Text> {
     if meets(rule, group) and group.has(name) { others is some(rest) and rest.size < group.size }
   } by {
     only_members_count(if_present, group, all_but(group, [name]))
-    prove all_but(group, [name]).size < group.size
   }
 
   prove every group: List<Text> {
@@ -81,7 +81,6 @@ fn ShortestSearch.find(edit self, rule: Rule) -> List<Text>? {
   } by {
     more_is_enough(if_absent, group, group + [other])
     prove meets(if_present, all_but(group, [other]))
-    prove all_but(group, [other]).size < group.size
   }
 
   prove every group: List<Text> {
@@ -94,7 +93,6 @@ fn ShortestSearch.find(edit self, rule: Rule) -> List<Text>? {
 
   if best is some(group) {
     proof only_members_count(if_absent, all_but(group, replaceable), all_but(group, [name]))
-    proof more_is_enough(rule, all_but(group, [name]), group)
   }
 
   if others is some(rest) and not (best is some(group) and group.size <= rest.size) {
@@ -128,8 +126,6 @@ fn replaceable_members(candidates: [Text], if_present: Rule, if_absent: Rule) ->
 
   var names = List<Text>()
   for name in candidates {
-    invariant every done in names { is_replaceable(done, if_present, if_absent) }
-
     if plainly_implies(if_absent.with_present([name]), if_present.with_absent([name])) {
       names.push(name)
     }

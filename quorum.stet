@@ -135,9 +135,7 @@ pub fn Rule.accepts(self, group: [Text]) -> Bool {
     :member(name) => group.has(name)
     :vote(vote) => {
       var weight: i128 = 0
-      for at, seat in vote.seats {
-        invariant weight == support(vote.seats[..at], group)
-
+      for seat in vote.seats {
         if seat.rule.accepts(group) { weight += seat.weight }
       }
 

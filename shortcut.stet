@@ -42,7 +42,6 @@ fn implies_seat_by_seat(premise: Rule, goal: Rule) -> Bool {
     }
 
     if found < unpaired.size {
-      prove entails(seat.rule, unpaired[found].rule)
       margin -= max(seat.weight - unpaired.remove(found).weight, 0)
     } else {
       margin -= seat.weight

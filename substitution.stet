@@ -55,7 +55,6 @@ fn Rule.split(self, name: Text) -> (Rule, Rule) {
     meets(self, group) == meets(self, with_attendance(group, [name], group.has(name)))
   } by {
     more_is_enough(self, group, with_attendance(group, [name], group.has(name)))
-    more_is_enough(self, with_attendance(group, [name], group.has(name)), group)
   }
 
   (@with_present([name]), @with_absent([name]))
