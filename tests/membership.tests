@@ -1,4 +1,4 @@
-import quorum { all_of, any_of, majority, members }
+import quorum { Seat, all_of, any_of, majority, member, members }
 import random
 import ./model { draw_plan, everyone, names_of }
 
@@ -9,6 +9,34 @@ test "members are listed once each, as they first appear" {
 
 test "a settled rule has no members" {
   expect any_of(members(["a"]) + [:always_met]).members().is_empty()
+}
+
+test "the members of a seat of weight 0 are listed, and never matter" {
+  rule = quorum.weighted_majority([
+    Seat { weight: 0, rule: any_of(members(["guest", "clerk"])) },
+    Seat { weight: 1, rule: member("chair") },
+    Seat { weight: 0, rule: member("observer") },
+  ])
+
+  expect rule.members() == ["guest", "clerk", "chair", "observer"]
+  expect rule.dual().members() == rule.members()
+  expect rule.with_absent(["guest"]).members() == ["clerk", "chair", "observer"]
+  expect "{rule}" == "1 of (0 * (1 of (guest, clerk)), chair, 0 * observer)"
+
+  expect rule.is_equivalent(member("chair")) and rule.minimal_groups() == [["chair"]]
+  expect rule.losses_survived() == :up_to(0) and rule.shortest_blocking_group() == ["chair"]
+  expect rule.overlap(member("observer")) == :separate(["chair"], ["observer"])
+}
+
+test "names are compared exactly" {
+  // The last two are both "é", as one character and as two.
+  names: List<Text> = ["ann", "Ann", "ann ", "", "\u{e9}", "e\u{301}"]
+  rule = any_of(members(names))
+  expect rule.members() == names
+  for name in names {
+    expect names.filter(other => member(name).accepts([other])) == [name]
+    expect rule.with_absent([name]).members() == names.filter(other => other != name)
+  }
 }
 
 test "only the listed members matter" (seed: u64) {
