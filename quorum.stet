@@ -90,7 +90,7 @@ pub fn weighted_majority(take seats: List<Seat>) -> Rule {
 }
 
 // Is met when at least `count` of the rules are.
-pub fn at_least(count: Size, rules: [Rule]) -> Rule {
+pub fn at_least(count: Needed, rules: [Rule]) -> Rule {
   claim every group: List<Text> {
     meets(result, group) == (rules.count(rule => meets(rule, group)) >= count)
   }

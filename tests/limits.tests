@@ -43,3 +43,9 @@ test "a negative threshold panics" {
   needed = each(-1, Int.min_value())
   expect attempt(() => weighted_at_least(needed, lone_seat(1))) is none
 }
+
+test "a vote that needs more than it has is never met, however much more" {
+  count = each(3, Size.largest() + 1, Int.max_value())
+  expect at_least(count, members(["a", "b"])) == :never_met
+  expect weighted_at_least(i128.max_value(), lone_seat(count)) == :never_met
+}
