@@ -14,7 +14,11 @@ pub type Plan =
   | majority(List<Plan>)
   | at_least(Int, List<Plan>)
   | weighted_majority(List<(Int, Plan)>)
-  | weighted_at_least(Int, List<(Int, Plan)>)
+  | weighted_at_least(i128, List<(Int, Plan)>)
+  | dual(Plan)
+  | substitute(Plan, Int, Plan)
+  | with_present(Plan, Int)
+  | with_absent(Plan, Int)
 
 pub fn Plan.accepts(self, group: Int) -> Bool {
   match self {
@@ -27,11 +31,16 @@ pub fn Plan.accepts(self, group: Int) -> Bool {
     :weighted_majority(seats) =>
       weight_voting(seats, group, true) > weight_voting(seats, group, false)
     :weighted_at_least(needed, seats) => weight_voting(seats, group, true) >= needed
+    :dual(plan) => not plan.accepts(everyone - group)
+    :substitute(plan, at, replacement) =>
+      plan.accepts(if replacement.accepts(group) { group | (1 << at) } else { group & ~(1 << at) })
+    :with_present(plan, fixed) => plan.accepts(group | fixed)
+    :with_absent(plan, fixed) => plan.accepts(group & ~fixed)
   }
 }
 
-fn weight_voting(seats: [(Int, Plan)], group: Int, answer: Bool) -> Int {
-  seats.sum(((weight, part)) => if part.accepts(group) == answer { weight } else { 0 })
+fn weight_voting(seats: [(Int, Plan)], group: Int, answer: Bool) -> i128 {
+  seats.sum(((weight, part)) => i128(if part.accepts(group) == answer { weight } else { 0 }))
 }
 
 // Builds the real rule.
@@ -44,6 +53,10 @@ pub fn Plan.rule(self) -> Rule {
     :at_least(count, parts) => quorum.at_least(count, parts.map(part => part.rule()))
     :weighted_majority(seats) => quorum.weighted_majority(real_seats(seats))
     :weighted_at_least(needed, seats) => quorum.weighted_at_least(needed, real_seats(seats))
+    :dual(plan) => plan.rule().dual()
+    :substitute(plan, at, replacement) => plan.rule().substitute(people[at], replacement.rule())
+    :with_present(plan, fixed) => plan.rule().with_present(names_of(fixed))
+    :with_absent(plan, fixed) => plan.rule().with_absent(names_of(fixed))
   }
 }
 
@@ -51,29 +64,73 @@ fn real_seats(seats: [(Int, Plan)]) -> List<Seat> {
   seats.map(((weight, part)) => Seat { weight, rule: part.rule() })
 }
 
-// Draws a plan up to three levels deep. It may repeat people, have no parts, give a part no weight,
-// or need more than there is.
+// Draws a plan whose votes nest up to three deep. It may repeat people, have no parts, give a part
+// no weight or the most there can be, or need more than there is. At any level, a vote may have
+// been turned into its dual, or had people substituted or fixed.
 pub fn draw_plan(edit rng: random.Rng) -> Plan {
   depth = 1 + rng.below(3)
-  draw_vote(edit rng, depth)
+  draw_derived(edit rng, depth)
+}
+
+fn draw_derived(edit rng: random.Rng, depth: Int) -> Plan {
+  var plan = draw_vote(edit rng, depth)
+  for _ in 0..2 {
+    at = rng.below(6)
+    fixed = rng.below(64) & rng.below(64)
+    match rng.below(16) {
+      0 => plan = :dual(plan)
+      1 => plan = :substitute(plan, at, draw_part(edit rng, min(depth, 2)))
+      2 => plan = :with_present(plan, fixed)
+      3 => plan = :with_absent(plan, fixed)
+      else => {}
+    }
+  }
+
+  plan
+}
+
+fn draw_part(edit rng: random.Rng, depth: Int) -> Plan {
+  is_nested = depth > 1 and rng.below(2) == 0
+  if is_nested { draw_derived(edit rng, depth - 1) } else { :person(rng.below(6)) }
 }
 
 fn draw_vote(edit rng: random.Rng, depth: Int) -> Plan {
   var parts = List<Plan>()
-  for _ in 0..rng.below(8) {
-    is_nested = depth > 1 and rng.below(2) == 0
-    parts.push(if is_nested { draw_vote(edit rng, depth - 1) } else { :person(rng.below(6)) })
-  }
+  size = max(rng.below(8), rng.below(4))  // An empty vote is settled, so those are kept rare.
+  for _ in 0..size { parts.push(draw_part(edit rng, depth)) }
 
-  seats = parts.map(part => (Int(rng.below(6)), part))
-  match rng.below(6) {
+  scale = Scale.all[rng.below(Scale.all.size)]
+  seats = parts.map(part => (draw_weight(edit rng, scale), part))
+  match rng.below(8) {
     0 => :all_of(parts)
     1 => :any_of(parts)
     2 => :majority(parts)
     3 => :at_least(rng.below(parts.size + 2), parts)
-    4 => :weighted_majority(seats)
-    else => :weighted_at_least(rng.below(seats.sum(seat => seat.0) + 2), seats)
+    4 | 5 => :weighted_majority(seats)
+    else => :weighted_at_least(draw_threshold(edit rng, seats), seats)
   }
+}
+
+// The size of one vote's weights. `huge` ones tie, or nearly do, at totals that no Int holds.
+type Scale = small | uneven | huge | mixed
+
+fn draw_weight(edit rng: random.Rng, scale: Scale) -> Int {
+  match scale {
+    :small => rng.below(6)
+    :uneven => rng.below(1 << rng.between(1, 62))
+    :huge => Int.max_value() - rng.below(3)
+    :mixed => draw_weight(edit rng, if rng.chance(0.5) { :small } else { :huge })
+  }
+}
+
+// Draws a number within one of what some of the seats weigh, since that's where an answer changes.
+fn draw_threshold(edit rng: random.Rng, seats: [(Int, Plan)]) -> i128 {
+  var needed = i128(rng.between(-1, 1))
+  for (weight, _) in seats {
+    if rng.chance(0.5) { needed += weight }
+  }
+
+  max(needed, 0)
 }
 
 pub fn has_person(group: Int, at: Int) -> Bool { ((group >> at) & 1) == 1 }
@@ -98,4 +155,13 @@ pub fn Plan.is_minimal(self, group: Int) -> Bool {
   }
 
   @accepts(group)
+}
+
+// The other tests would pass without showing much if nearly every plan were trivial.
+test "most drawn rules depend on several people, and many need more than an Int holds" {
+  var rng = random.new(1)
+  rules = List.filled_by(500, _ => draw_plan(edit rng).rule())
+  expect rules.count(rule => rule.members().size >= 3) >= 250
+  expect rules.count(rule => rule is :vote(vote) and vote.needed > Int.max_value()) >= 25
+  expect rules.has(:always_met) and rules.has(:never_met)
 }
