@@ -27,6 +27,7 @@ pub data Seat { weight: Weight, rule: Rule }
 pub type Vote { pub readonly needed: i128, pub readonly seats: List<Seat> }
   claim 1 <= @needed <= @seats.sum(seat => seat.weight)
   claim every seat in @seats { not is_settled(seat.rule) }
+  claim @seats.size >= 2
 
 // Is met by any group that has this member.
 pub fn member(take name: Text) -> Rule {
@@ -49,10 +50,15 @@ pub fn weighted_at_least(needed: Needed, take seats: List<Seat>) -> Rule {
     meets(result, group) == (support(old seats, group) >= needed)
   }
 
+  // Nobody is dropped unless the whole vote is settled, even if their seat has no weight.
   claim every name: Text {
-    if mentions(result, name) {
-      any seat in old seats { mentions(seat.rule, name) }
-    }
+    mentions(result, name)
+      == (not is_settled(result) and any seat in old seats { mentions(seat.rule, name) })
+  }
+
+  // A vote with nothing to simplify is kept as it was written.
+  claim if is_open_vote(needed, old seats) {
+    result is :vote(vote) and vote.needed == needed and vote.seats == old seats
   }
 
   claim mention_count(result) <= (old seats).sum(seat => mention_count(seat.rule))
@@ -60,6 +66,8 @@ pub fn weighted_at_least(needed: Needed, take seats: List<Seat>) -> Rule {
   var missing = needed, open = List<Seat>()
   for at, seat in take seats {
     invariant every kept in open { not is_settled(kept.rule) and (old seats).has(kept) }
+    invariant every i in 0..at { is_settled((old seats)[i].rule) or open.has((old seats)[i]) }
+    invariant if is_open_vote(needed, old seats) { missing == needed and open == (old seats)[..at] }
     invariant every group: List<Text> {
       support(open, group) - missing == support((old seats)[..at], group) - needed
     }
@@ -166,6 +174,13 @@ pub spec fn meets(rule: Rule, group: [Text]) -> Bool {
 // The weight of the seats that a group meets.
 pub spec fn support(seats: [Seat], group: [Text]) -> Int {
   seats.sum(seat => if meets(seat.rule, group) { seat.weight } else { 0 })
+}
+
+// Whether a vote has several seats, and neither it nor any of them is settled.
+pub spec fn is_open_vote(needed: Int, seats: [Seat]) -> Bool {
+  seats.size >= 2
+    and 1 <= needed <= seats.sum(seat => seat.weight)
+    and every seat in seats { not is_settled(seat.rule) }
 }
 
 // Adding members never makes a sufficient group insufficient.

@@ -8,6 +8,8 @@ pub fn Rule.substitute(self, name: Text, replacement: Rule) -> Rule {
     meets(result, group) == meets(self, with_attendance(group, [name], meets(replacement, group)))
   }
 
+  claim if not mentions(self, name) { result == self }
+
   @replacing([name], replacement)
 }
 
@@ -19,6 +21,7 @@ pub fn Rule.with_present(self, names: [Text]) -> Rule {
   }
 
   claim is_shortened(self, names, result)
+  claim if are_strangers(self, names) { result == self }
 
   @replacing(names, :always_met)
 }
@@ -32,6 +35,7 @@ pub fn Rule.with_absent(self, names: [Text]) -> Rule {
   }
 
   claim is_shortened(self, names, result)
+  claim if are_strangers(self, names) { result == self }
 
   @replacing(names, :never_met)
 }
@@ -72,6 +76,7 @@ fn Rule.replacing(self, names: [Text], replacement: Rule) -> Rule {
   }
 
   claim if is_settled(replacement) { is_shortened(self, names, result) }
+  claim if are_strangers(self, names) { result == self }
 
   match self {
     :always_met | :never_met => self
@@ -84,6 +89,7 @@ fn Rule.replacing(self, names: [Text], replacement: Rule) -> Rule {
             == support(vote.seats[..at], with_attendance(group, names, meets(replacement, group)))
         }
 
+        invariant if are_strangers(self, names) { seats == vote.seats[..at] }
         invariant every done in seats {
           every name: Text {
             if mentions(done.rule, name) {
@@ -123,6 +129,11 @@ pub spec fn all_but(group: [Text], names: [Text]) -> [Text] {
   }
 
   group.filter(name => not names.has(name))
+}
+
+// Whether the rule mentions none of these names.
+pub spec fn are_strangers(rule: Rule, names: [Text]) -> Bool {
+  every name in names { not mentions(rule, name) }
 }
 
 // Whether fixing these names left the rule no longer, and shorter if it mentioned one.

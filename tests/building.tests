@@ -39,6 +39,21 @@ test "a vote that nobody can sway is settled" {
   expect at_least(3, members(["a", "b"])) == :never_met
 }
 
+test "settled seats are dropped, and a vote of one seat becomes that seat's rule" {
+  ab = members(["a", "b"])
+  expect at_least(2, [:never_met, member("a"), :always_met, member("b")]) == any_of(ab)
+  expect majority([:always_met, all_of(ab), :never_met]) == all_of(ab)
+  expect quorum.weighted_at_least(2, [Seat { weight: 5, rule: member("a") }]) == member("a")
+}
+
+test "a rule is settled exactly when no group can sway it" (seed: u64) {
+  var rng = random.new(seed)
+  plan = draw_plan(edit rng)
+  rule = plan.rule()
+  expect (rule == :always_met) == plan.accepts(0)
+  expect (rule == :never_met) == not plan.accepts(everyone)
+}
+
 test "weights can add up to more than an Int holds" {
   seats = members(["a", "b", "c", "d"]).map(rule => Seat { weight: Int.max_value(), rule })
   rule = quorum.weighted_majority(seats)

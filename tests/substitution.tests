@@ -31,6 +31,23 @@ test "fixing a stranger, or a member who is already fixed, changes nothing" {
   expect rule.with_present(["a", "a"]).with_absent(["a"]) == rule.with_present(["a"])
 }
 
+test "substituting for a stranger, or a member who is already fixed, changes nothing" {
+  rule = majority(members(["a", "b", "c"]))
+  replacement = each(member("a"), all_of(members(["y", "z"])), all_of([]), any_of([]))
+  expect rule.substitute("z", replacement) == rule
+  expect rule.with_absent(["c"]).substitute("c", replacement) == rule.with_absent(["c"])
+}
+
+test "names that a rule doesn't mention leave it as it was written" (seed: u64) {
+  var rng = random.new(seed)
+  rule = draw_plan(edit rng).rule()
+  replacement = draw_plan(edit rng).rule()
+  strangers = (people + ["z"]).filter(name => not rule.members().has(name))
+  expect rule.with_present(strangers) == rule and rule.with_absent(strangers) == rule
+  expect rule.with_present([]) == rule and rule.with_absent([]) == rule
+  for name in strangers { expect rule.substitute(name, replacement) == rule }
+}
+
 test "a replacement votes in the member's place" (seed: u64) {
   var rng = random.new(seed)
   plan = draw_plan(edit rng)
