@@ -28,6 +28,8 @@ fn counterexample(premise: Rule, goal: Rule) -> List<Text>? {
     entails(premise, goal)
   }
 
+  claim if result is some(group) { has_no_repeats(group) }
+
   var search = CounterexampleSearch { order: search_order(premise) }
   search.find(premise, goal)
 }
@@ -44,7 +46,7 @@ fn CounterexampleSearch.find(edit self, premise: Rule, goal: Rule) -> List<Text>
   }
 
   claim if result is some(group) {
-    every name in group { mentions(premise, name) }
+    has_no_repeats(group) and every name in group { mentions(premise, name) }
   }
 
   claim terminates

@@ -21,9 +21,9 @@ pub fn Rule.losses_survived(self) -> Losses {
   if blockers.is_empty() { :never_met } else { :up_to(blockers.size - 1) }
 }
 
-// Returns one of the shortest groups whose loss stops the rule, or none if it's always met.
+// Returns one of the shortest groups whose loss stops the rule, sorted, or none if it's always met.
 pub fn Rule.shortest_blocking_group(self) -> List<Text>? {
-  claim if result is some(blockers) { not survives(self, blockers) }
+  claim if result is some(blockers) { not survives(self, blockers) and is_ascending(blockers) }
   claim every lost: List<Text> {
     if not survives(self, lost) { result is some(blockers) and blockers.size <= lost.size }
   }
@@ -34,12 +34,14 @@ pub fn Rule.shortest_blocking_group(self) -> List<Text>? {
 // Returns one of the shortest sufficient groups, sorted, or none if the rule is never met.
 pub fn Rule.shortest_group(self) -> List<Text>? {
   claim is_shortest(self, result)
+  claim if result is some(group) { is_ascending(group) }
 
   var search = ShortestSearch { order: search_order(self) }
   var group = try search.find(self)
   spec found = group
   group.sort()
   proof more_is_enough(self, found, group)
+  proof shortest_has_no_repeats(self, group)
   group
 }
 
@@ -144,5 +146,17 @@ spec fn is_replaceable(name: Text, if_present: Rule, if_absent: Rule) -> Bool {
 pub spec fn is_shortest(rule: Rule, best: List<Text>?) -> Bool {
   (if best is some(found) { meets(rule, found) }) and every group: List<Text> {
     if meets(rule, group) { best is some(found) and found.size <= group.size }
+  }
+}
+
+// A group with a name twice would be just as sufficient, and shorter, with it once.
+proof fn shortest_has_no_repeats(rule: Rule, group: List<Text>) {
+  require is_shortest(rule, group)
+  claim has_no_repeats(group)
+
+  prove every j in 0..group.size {
+    every i in 0..j { group[i] != group[j] }
+  } by {
+    if group[i] == group[j] { more_is_enough(rule, group, group.without(j)) }
   }
 }

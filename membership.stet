@@ -4,6 +4,7 @@ part of quorum
 // Returns the names in the rule, once each, in the order in which they first appear.
 pub fn Rule.members(self) -> List<Text> {
   claim every name: Text { result.has(name) == mentions(self, name) }
+  claim has_no_repeats(result)
 
   @member_set().into_list()
 }
@@ -40,6 +41,15 @@ pub spec fn mentions(rule: Rule, name: Text) -> Bool {
     :always_met | :never_met => false
     :member(own) => own == name
     :vote(vote) => any seat in vote.seats { mentions(seat.rule, name) }
+  }
+}
+
+pub spec fn has_no_repeats(names: [Text]) -> Bool { names.all_distinct(name => name) }
+
+// Whether names are sorted, with none twice. A group can be listed this way in only one order.
+pub spec fn is_ascending(names: [Text]) -> Bool {
+  every j in 0..names.size {
+    every i in 0..j { names[i] < names[j] }
   }
 }
 

@@ -2,7 +2,7 @@
 part of quorum
 
 // `separate` holds a group for each rule, in the rules' order. They share nobody, and neither has a
-// member to spare.
+// member to spare. Each is sorted, with no name twice.
 pub type Overlap = always | separate(List<Text>, List<Text>)
 
 // Says that every group that meets this rule shares a member with every group that meets the other,
@@ -13,6 +13,7 @@ pub fn Rule.overlap(self, other: Rule) -> Overlap {
     is_minimal(self, first) and is_minimal(other, second) and not share_a_member(first, second)
   }
 
+  claim if result is :separate(first, second) { is_ascending(first) and is_ascending(second) }
   claim terminates
 
   // The rules overlap if whoever meets this one also blocks the other.
@@ -44,7 +45,8 @@ pub fn Rule.always_overlaps(self, other: Rule) -> Bool {
 
 // Drops the members that a sufficient group can spare, and sorts the rest.
 fn Rule.trim(self, group: [Text]) -> List<Text> {
-  proved require meets(self, group)
+  proved require meets(self, group) and has_no_repeats(group)
+  claim is_ascending(result)
   claim is_minimal(self, result) and every name in result { group.has(name) }
 
   var kept = group.sorted()
@@ -52,6 +54,7 @@ fn Rule.trim(self, group: [Text]) -> List<Text> {
   candidates = kept.reversed()
   for at, name in candidates {
     invariant meets(self, kept) and every own in kept { candidates.has(own) }
+    invariant is_ascending(kept)
     invariant every i in 0..at {
       if kept.has(candidates[i]) { not meets(self, all_but(kept, [candidates[i]])) }
     }

@@ -1,6 +1,6 @@
 import quorum { Losses, Seat, all_of, any_of, majority, member, members }
 import random
-import ./model { draw_plan, everyone, group_of }
+import ./model { draw_plan, everyone, group_of, names_of }
 
 test "a majority survives the loss of fewer than half" {
   expect majority(members(["a", "b", "c", "d"])).losses_survived() == :up_to(1)
@@ -42,7 +42,22 @@ test "the shortest group is as short as any that the model accepts" (seed: u64) 
   enough = List.filled_by(everyone + 1, group => Int(group)).filter(group => plan.accepts(group))
   found = plan.rule().shortest_group()
   expect found?.size == enough.map(group => group.count_ones()).min()
-  if found is some(group) { expect plan.accepts(group_of(group)) and group.is_sorted() }
+  if found is some(group) {
+    expect plan.accepts(group_of(group)) and group == names_of(group_of(group))
+  }
+}
+
+test "the shortest blocking group is as short as any whose loss stops the model" (seed: u64) {
+  var rng = random.new(seed)
+  plan = draw_plan(edit rng)
+  fatal = List
+    .filled_by(everyone + 1, lost => Int(lost))
+    .filter(lost => not plan.accepts(everyone - lost))
+  found = plan.rule().shortest_blocking_group()
+  expect found?.size == fatal.map(lost => lost.count_ones()).min()
+  if found is some(lost) {
+    expect fatal.has(group_of(lost)) and lost == names_of(group_of(lost))
+  }
 }
 
 test "the losses survived are one fewer than the fewest that stop the model" (seed: u64) {

@@ -1,4 +1,4 @@
-import quorum { Seat, all_of, any_of, majority, member, members }
+import quorum { Rule, Seat, all_of, any_of, majority, member, members }
 import random
 import ./model { draw_plan, everyone, names_of }
 
@@ -37,6 +37,23 @@ test "names are compared exactly" {
     expect names.filter(other => member(name).accepts([other])) == [name]
     expect rule.with_absent([name]).members() == names.filter(other => other != name)
   }
+}
+
+// Every name in a rule, from left to right, as often as it's written.
+fn names_as_written(rule: Rule) -> List<Text> {
+  match rule {
+    :always_met | :never_met => []
+    :member(name) => [name]
+    :vote(vote) => vote.seats.flat_map(seat => names_as_written(seat.rule))
+  }
+}
+
+test "the members of any rule are listed once each, as they first appear" (seed: u64) {
+  var rng = random.new(seed)
+  rule = draw_plan(edit rng).rule()
+  var expected = List<Text>()
+  for name in names_as_written(rule) { expected.push_unique(name) }
+  expect rule.members() == expected
 }
 
 test "only the listed members matter" (seed: u64) {

@@ -1,6 +1,6 @@
 import quorum { all_of, any_of, at_least, majority, members }
 import random
-import ./model { Plan, draw_plan, everyone, group_of }
+import ./model { Plan, draw_plan, everyone, group_of, names_of }
 
 test "reads and writes overlap only if they need more than all the replicas between them" {
   replicas = members(["a", "b", "c", "d", "e"])
@@ -22,6 +22,11 @@ test "a rule that nobody meets overlaps anything, and one that an empty group me
   expect anyone.overlap(:never_met) == :always and all_of([]).overlap(:never_met) == :always
   expect anyone.overlap(:always_met) == :separate(["a"], [])
   expect all_of([]).overlap(:always_met) == :separate([], [])
+}
+
+test "a member with several seats is shown once" {
+  first = all_of(members(["b", "a", "b"]) + [any_of(members(["a", "c"]))])
+  expect first.overlap(at_least(3, members(["d", "c", "d"]))) == :separate(["a", "b"], ["c", "d"])
 }
 
 test "a rule always overlaps its dual" (seed: u64) {
@@ -50,7 +55,7 @@ fn check_overlap(first: Plan, second: Plan) {
     :separate(one, other) => {
       expect first.is_minimal(group_of(one)) and second.is_minimal(group_of(other))
       expect (group_of(one) & group_of(other)) == 0
-      expect one.is_sorted() and other.is_sorted()
+      expect one == names_of(group_of(one)) and other == names_of(group_of(other))
     }
   }
 }
