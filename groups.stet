@@ -7,6 +7,8 @@ part of quorum
 // Careful: there can be very many. A majority of 15 has 6,435, and one of 25 has over five million.
 pub fn Rule.minimal_groups(self) -> List<List<Text>> {
   claim are_minimal_groups(self, result)
+  claim every group in result { is_ascending(group) }
+  claim are_shortest_first(result)
   claim terminates
 
   var search = GroupSearch { order: search_order(self) }
@@ -18,16 +20,29 @@ pub fn Rule.minimal_groups(self) -> List<List<Text>> {
 
   prove every at, group in groups { is_within(group, found[at]) }
   prove are_minimal_groups(self, groups)
-  groups.sort_by(group => (group.size, group[..]))
+  prove every at, group in groups { is_ascending(group) and is_within(found[at], group) }
+  prove groups.all_distinct(group => group)
+  sort_shortest_first(edit groups)
   groups
 }
 
+fn sort_shortest_first(edit groups: List<List<Text>>) {
+  claim is_permutation(groups, old groups)
+  claim if (old groups).all_distinct(group => group) { are_shortest_first(groups) }
+
+  groups.sort_by(group => (group.size, group[..]))
+  prove groups.all_distinct(group => group) == (old groups).all_distinct(group => group)
+}
+
 type GroupSearch { order: List<Text>, known: Map<Rule, List<List<Text>>> = Map() }
-  claim every rule, groups in @known { are_minimal_groups(rule, groups) }
+  claim every rule, groups in @known {
+    are_minimal_groups(rule, groups) and are_all_different(groups)
+  }
 
 // allow(deep-input): Each call fixes a member, so it goes no deeper than the rule has members.
 fn GroupSearch.find(edit self, rule: Rule) -> List<List<Text>> {
   claim are_minimal_groups(rule, result)
+  claim are_all_different(result)
   claim terminates
   decreases mention_count(rule)
 
@@ -41,7 +56,7 @@ fn GroupSearch.find(edit self, rule: Rule) -> List<List<Text>> {
   rests = @find(if_present)
 
   // The groups that do without this member are still minimal for the whole rule.
-  prove every group in without { is_minimal(rule, group) } by {
+  prove every group in without { is_minimal(rule, group) and not group.has(name) } by {
     only_needed(if_absent, group, name)
   }
 
@@ -50,6 +65,10 @@ fn GroupSearch.find(edit self, rule: Rule) -> List<List<Text>> {
   for at, rest in rests {
     invariant every group in groups { is_minimal(rule, group) }
     invariant every i in 0..at { meets(if_absent, rests[i]) or groups.has(rests[i] + [name]) }
+    invariant are_all_different(groups)
+    invariant every group in groups {
+      not group.has(name) or any i in 0..at { group == rests[i] + [name] }
+    }
 
     if if_absent.accepts(rest) { continue }
     proof only_needed(if_present, rest, name)
@@ -61,6 +80,10 @@ fn GroupSearch.find(edit self, rule: Rule) -> List<List<Text>> {
       )
     }
 
+    prove has_no_repeats(rest + [name])
+    prove every i in 0..at { not is_within(rest, rests[i]) }
+    prove every i in 0..at { not is_within(rest + [name], rests[i] + [name]) }
+    prove every group in groups { not is_within(rest + [name], group) }
     groups.push(rest + [name])
   }
 
@@ -74,6 +97,24 @@ pub spec fn are_minimal_groups(rule: Rule, groups: [List<Text>]) -> Bool {
     if meets(rule, enough) {
       any group in groups { is_within(group, enough) }
     }
+  }
+}
+
+// Whether shorter groups come first, and those of one size are sorted, with none twice.
+pub spec fn are_shortest_first(groups: [List<Text>]) -> Bool {
+  every j in 0..groups.size {
+    every i in 0..j { comes_before(groups[i], groups[j]) }
+  }
+}
+
+pub spec fn comes_before(group: [Text], other: [Text]) -> Bool {
+  group.size < other.size or (group.size == other.size and group < other)
+}
+
+// Whether no group has a name twice, or is an earlier group again in any order.
+spec fn are_all_different(groups: [List<Text>]) -> Bool {
+  every j, group in groups {
+    has_no_repeats(group) and every i in 0..j { not is_within(group, groups[i]) }
   }
 }
 
