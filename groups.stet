@@ -122,6 +122,75 @@ pub spec fn is_within(group: [Text], larger: [Text]) -> Bool {
   every name in group { larger.has(name) }
 }
 
+// Two rules have `==` lists of smallest groups exactly when they accept the same groups.
+pub proof fn equal_groups_mean_equivalent(rule: Rule, other: Rule) {
+  claim if rule.minimal_groups() returns groups and other.minimal_groups() returns others {
+    (groups == others) == (entails(rule, other) and entails(other, rule))
+  }
+
+  if rule.minimal_groups() returns groups and other.minimal_groups() returns others {
+    only_one_listing(rule, groups, other, others)
+  }
+}
+
+proof fn only_one_listing(rule: Rule, groups: [List<Text>], other: Rule, others: [List<Text>]) {
+  require are_minimal_groups(rule, groups), are_minimal_groups(other, others)
+  require every group in groups { is_ascending(group) }, are_shortest_first(groups)
+  require every group in others { is_ascending(group) }, are_shortest_first(others)
+  claim (groups == others) == (entails(rule, other) and entails(other, rule))
+
+  if entails(rule, other) and entails(other, rule) {
+    groups_are_shared(rule, groups, other, others)
+    groups_are_shared(other, others, rule, groups)
+    prove groups.strictly_sorted((a, b) => comes_before(a, b))
+    prove others.strictly_sorted((a, b) => comes_before(a, b))
+    same_members_sorted(groups, others, (a, b) => comes_before(a, b))
+  }
+
+  if groups == others {
+    groups_imply(rule, other, groups)
+    groups_imply(other, rule, groups)
+  }
+}
+
+proof fn groups_imply(rule: Rule, other: Rule, groups: [List<Text>]) {
+  require are_minimal_groups(rule, groups), are_minimal_groups(other, groups)
+  claim entails(rule, other)
+
+  prove every enough: List<Text> {
+    every group in groups {
+      if is_within(group, enough) { meets(other, enough) }
+    }
+  } by {
+    more_is_enough(other, group, enough)
+  }
+}
+
+proof fn groups_are_shared(rule: Rule, groups: [List<Text>], other: Rule, others: [List<Text>]) {
+  require entails(rule, other), entails(other, rule)
+  require are_minimal_groups(rule, groups), every group in groups { is_ascending(group) }
+  require are_minimal_groups(other, others), every group in others { is_ascending(group) }
+  claim every group in groups { others.has(group) }
+
+  prove every group in groups {
+    every inner in others {
+      if is_within(inner, group) { inner == group }
+    }
+  } by {
+    nothing_smaller_is_enough(rule, group, inner)
+    same_members_sorted(inner, group, (a, b) => a < b)
+  }
+}
+
+proof fn nothing_smaller_is_enough(rule: Rule, group: [Text], inner: [Text]) {
+  require is_minimal(rule, group), meets(rule, inner), is_within(inner, group)
+  claim is_within(group, inner)
+
+  prove every name in group { inner.has(name) } by {
+    if not inner.has(name) { more_is_enough(rule, inner, all_but(group, [name])) }
+  }
+}
+
 // A minimal group has nobody whom the rule doesn't mention.
 proof fn only_needed(rule: Rule, group: [Text], name: Text) {
   require is_minimal(rule, group), not mentions(rule, name)

@@ -18,6 +18,11 @@ test "a member whose weight never decides a vote is in no group" {
   expect rule.minimal_groups() == [["a", "b"], ["a", "c"], ["b", "c"]]
 }
 
+test "a group is listed once, however many ways it meets the rule" {
+  rule = any_of([all_of(members(["b", "a", "b"])), all_of(members(["a", "b"]))])
+  expect rule.minimal_groups() == [["a", "b"]]
+}
+
 test "the empty group meets a rule that's always met, and no group meets one that never is" {
   expect all_of([]).minimal_groups() == [[]]
   expect any_of([]).minimal_groups().is_empty()
@@ -47,4 +52,5 @@ test "a rule can be rebuilt from its smallest groups" (seed: u64) {
   rule = draw_plan(edit rng).rule()
   rebuilt = any_of(rule.minimal_groups().map(group => all_of(members(group))))
   expect rebuilt.is_equivalent(rule) and rebuilt.dual().is_equivalent(rule.dual())
+  expect rebuilt.minimal_groups() == rule.minimal_groups()
 }
