@@ -10,6 +10,7 @@ pub fn Rule.minimal_groups(self) -> List<List<Text>> {
   claim every group in result { is_ascending(group) }
   claim are_shortest_first(result)
   claim terminates
+  claim never panics except ["deep recursion", "deep values"]
 
   var search = GroupSearch { order: search_order(self) }
   found = search.find(self)
@@ -41,6 +42,7 @@ type GroupSearch { order: List<Text>, known: Map<Rule, List<List<Text>>> = Map()
 
 // allow(deep-input): Each call fixes a member, so it goes no deeper than the rule has members.
 fn GroupSearch.find(edit self, rule: Rule) -> List<List<Text>> {
+  proved require has_all_members(@order, rule)
   claim are_minimal_groups(rule, result)
   claim are_all_different(result)
   claim terminates

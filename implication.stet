@@ -9,6 +9,7 @@ part of quorum
 pub fn Rule.implies(self, other: Rule) -> Bool {
   claim result == entails(self, other)
   claim terminates
+  claim never panics except ["deep recursion", "deep values"]
 
   counterexample(self, other) is none
 }
@@ -16,6 +17,8 @@ pub fn Rule.implies(self, other: Rule) -> Bool {
 // Returns true if the two rules accept the same groups, however they're written.
 pub fn Rule.is_equivalent(self, other: Rule) -> Bool {
   claim result == every group: List<Text> { meets(self, group) == meets(other, group) }
+  claim terminates
+  claim never panics except ["deep recursion", "deep values"]
 
   @implies(other) and other.implies(self)
 }
@@ -39,6 +42,7 @@ type CounterexampleSearch { order: List<Text>, cleared: Set<(Rule, Rule)> = Set(
 
 // allow(deep-input): Each call fixes a member, so it goes no deeper than the rules have members.
 fn CounterexampleSearch.find(edit self, premise: Rule, goal: Rule) -> List<Text>? {
+  proved require has_all_members(@order, premise)
   claim if result is some(group) {
     meets(premise, group) and not meets(goal, group)
   } else {

@@ -16,6 +16,7 @@ pub fn Rule.losses_survived(self) -> Losses {
   }
 
   claim terminates
+  claim never panics except ["deep recursion", "deep values"]
 
   blockers = @shortest_blocking_group() else return :unlimited
   if blockers.is_empty() { :never_met } else { :up_to(blockers.size - 1) }
@@ -28,6 +29,9 @@ pub fn Rule.shortest_blocking_group(self) -> List<Text>? {
     if not survives(self, lost) { result is some(blockers) and blockers.size <= lost.size }
   }
 
+  claim terminates
+  claim never panics except ["deep recursion", "deep values"]
+
   @dual().shortest_group()
 }
 
@@ -35,6 +39,8 @@ pub fn Rule.shortest_blocking_group(self) -> List<Text>? {
 pub fn Rule.shortest_group(self) -> List<Text>? {
   claim is_shortest(self, result)
   claim if result is some(group) { is_ascending(group) }
+  claim terminates
+  claim never panics except ["deep recursion", "deep values"]
 
   var search = ShortestSearch { order: search_order(self) }
   var group = try search.find(self)
@@ -50,6 +56,7 @@ type ShortestSearch { order: List<Text>, known: Map<Rule, List<Text>?> = Map() }
 
 // allow(deep-input): Each call fixes a member, so it goes no deeper than the rule has members.
 fn ShortestSearch.find(edit self, rule: Rule) -> List<Text>? {
+  proved require has_all_members(@order, rule)
   claim is_shortest(rule, result)
   claim terminates
   decreases mention_count(rule)

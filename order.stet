@@ -6,26 +6,58 @@ part of quorum
 // nested rule's members together. A search keeps to one order throughout, so that its branches have
 // fixed the same members and often leave the same rule.
 fn search_order(rule: Rule) -> List<Text> {
+  claim has_all_members(result, rule)
+
   var names = Set<Text>()
   collect_heaviest_first(rule, edit names)
   names.into_list()
 }
 
 fn collect_heaviest_first(rule: Rule, edit names: Set<Text>) {
+  claim every name: Text {
+    names.has(name) == ((old names).has(name) or mentions(rule, name))
+  }
+
   match rule {
     :always_met | :never_met => {}
     :member(name) => names.add(name)
     :vote(vote) => {
       positions = List.filled_by(vote.seats.size, at => at).sorted_by(at => -vote.seats[at].weight)
-      for at in positions { collect_heaviest_first(vote.seats[at].rule, edit names) }
+      prove every at in 0..vote.seats.size { positions.has(at) }
+      for done, at in positions {
+        invariant every name: Text {
+          names.has(name)
+            == ((old names).has(name)
+              or any i in 0..done { mentions(vote.seats[positions[i]].rule, name) })
+        }
+
+        collect_heaviest_first(vote.seats[at].rule, edit names)
+      }
     }
   }
 }
 
 // Returns the first name in the order that an unsettled rule still mentions.
 fn next_member(rule: Rule, order: [Text]) -> Text {
+  proved require not is_settled(rule) and has_all_members(order, rule)
   claim mentions(rule, result)
+  claim never panics except ["deep recursion"]
 
+  proof someone_is_mentioned(rule)
   names = rule.member_set()
   order.first_where(name => names.has(name)) else panic("the order has all of a rule's members")
+}
+
+spec fn has_all_members(order: [Text], rule: Rule) -> Bool {
+  every name: Text {
+    if mentions(rule, name) { order.has(name) }
+  }
+}
+
+proof fn someone_is_mentioned(rule: Rule) {
+  require not is_settled(rule)
+  claim any name: Text { mentions(rule, name) }
+
+  if rule is :member(name) { prove mentions(rule, name) }
+  if rule is :vote(vote) { someone_is_mentioned(vote.seats[0].rule) }
 }

@@ -15,6 +15,7 @@ pub fn Rule.overlap(self, other: Rule) -> Overlap {
 
   claim if result is :separate(first, second) { is_ascending(first) and is_ascending(second) }
   claim terminates
+  claim never panics except ["deep recursion", "deep values"]
 
   // The rules overlap if whoever meets this one also blocks the other.
   blockers = other.dual()
@@ -39,6 +40,8 @@ pub fn Rule.overlap(self, other: Rule) -> Overlap {
 // other.
 pub fn Rule.always_overlaps(self, other: Rule) -> Bool {
   claim result == must_overlap(self, other)
+  claim terminates
+  claim never panics except ["deep recursion", "deep values"]
 
   @overlap(other) is :always
 }
