@@ -93,6 +93,40 @@ pub spec fn is_minimal(rule: Rule, group: [Text]) -> Bool {
   meets(rule, group) and every name in group { not meets(rule, all_but(group, [name])) }
 }
 
+// A majority can't split in two, whatever its weights, unless one of its seats can. A member can't,
+// so this covers majorities of majorities to any depth.
+pub proof fn a_majority_never_splits(seats: List<Seat>) {
+  require every seat in seats { must_overlap(seat.rule, seat.rule) }
+  claim if weighted_majority(seats) returns rule { must_overlap(rule, rule) }
+
+  prove every first: List<Text> {
+    every second: List<Text> {
+      if not share_a_member(first, second) {
+        support(seats, first) + support(seats, second) <= seats.sum(seat => seat.weight)
+      }
+    }
+  } by {
+    prove every seat in seats { not (meets(seat.rule, first) and meets(seat.rule, second)) }
+  }
+}
+
+// The same holds where each rule has one vote.
+pub proof fn an_equal_majority_never_splits(rules: List<Rule>) {
+  require every rule in rules { must_overlap(rule, rule) }
+  claim if majority(rules) returns rule { must_overlap(rule, rule) }
+
+  prove every first: List<Text> {
+    every second: List<Text> {
+      if not share_a_member(first, second) {
+        rules.count(rule => meets(rule, first)) + rules.count(rule => meets(rule, second))
+          <= rules.size
+      }
+    }
+  } by {
+    counts_overlap(rules, rule => meets(rule, first), rule => meets(rule, second))
+  }
+}
+
 // A rule survives any loss that leaves a sufficient group untouched.
 proof fn outsiders_carry_on(rule: Rule, lost: [Text], group: [Text]) {
   claim if meets(rule, group) and not share_a_member(lost, group) { survives(rule, lost) }

@@ -29,6 +29,14 @@ test "a member with several seats is shown once" {
   expect first.overlap(at_least(3, members(["d", "c", "d"]))) == :separate(["a", "b"], ["c", "d"])
 }
 
+test "a majority of even weight can't split in two, unless one of its seats can" {
+  houses = ["a", "b"].map(house => majority(members(["{house}1", "{house}2"])))
+  expect majority(houses).always_overlaps(majority(houses))
+
+  loose = majority(["a", "b"].map(house => any_of(members(["{house}1", "{house}2"]))))
+  expect loose.overlap(loose) == :separate(["a1", "b1"], ["a2", "b2"])
+}
+
 test "a rule always overlaps its dual" (seed: u64) {
   var rng = random.new(seed)
   rule = draw_plan(edit rng).rule()
