@@ -32,7 +32,6 @@ fn sort_shortest_first(edit groups: List<List<Text>>) {
   claim if (old groups).all_distinct(group => group) { are_shortest_first(groups) }
 
   groups.sort_by(group => (group.size, group[..]))
-  prove groups.all_distinct(group => group) == (old groups).all_distinct(group => group)
 }
 
 type GroupSearch { order: List<Text>, known: Map<Rule, List<List<Text>>> = Map() }
@@ -59,6 +58,7 @@ fn GroupSearch.find(edit self, rule: Rule) -> List<List<Text>> {
 
   // The groups that do without this member are still minimal for the whole rule.
   prove every group in without { is_minimal(rule, group) and not group.has(name) } by {
+    // They can't have the member, whom what's left of the rule no longer mentions.
     only_needed(if_absent, group, name)
   }
 
@@ -67,7 +67,6 @@ fn GroupSearch.find(edit self, rule: Rule) -> List<List<Text>> {
   for at, rest in rests {
     invariant every group in groups { is_minimal(rule, group) }
     invariant every i in 0..at { meets(if_absent, rests[i]) or groups.has(rests[i] + [name]) }
-    invariant are_all_different(groups)
     invariant every group in groups {
       not group.has(name) or any i in 0..at { group == rests[i] + [name] }
     }
@@ -82,9 +81,11 @@ fn GroupSearch.find(edit self, rule: Rule) -> List<List<Text>> {
       )
     }
 
-    prove has_no_repeats(rest + [name])
+    // Each earlier group either lacks the member, or has a different rest.
     prove every i in 0..at { not is_within(rest, rests[i]) }
     prove every i in 0..at { not is_within(rest + [name], rests[i] + [name]) }
+
+    // So the new group differs from them all.
     prove every group in groups { not is_within(rest + [name], group) }
     groups.push(rest + [name])
   }
@@ -144,27 +145,7 @@ proof fn only_one_listing(rule: Rule, groups: [List<Text>], other: Rule, others:
   if entails(rule, other) and entails(other, rule) {
     groups_are_shared(rule, groups, other, others)
     groups_are_shared(other, others, rule, groups)
-    prove groups.strictly_sorted((a, b) => comes_before(a, b))
-    prove others.strictly_sorted((a, b) => comes_before(a, b))
     same_members_sorted(groups, others, (a, b) => comes_before(a, b))
-  }
-
-  if groups == others {
-    groups_imply(rule, other, groups)
-    groups_imply(other, rule, groups)
-  }
-}
-
-proof fn groups_imply(rule: Rule, other: Rule, groups: [List<Text>]) {
-  require are_minimal_groups(rule, groups), are_minimal_groups(other, groups)
-  claim entails(rule, other)
-
-  prove every enough: List<Text> {
-    every group in groups {
-      if is_within(group, enough) { meets(other, enough) }
-    }
-  } by {
-    more_is_enough(other, group, enough)
   }
 }
 

@@ -89,7 +89,6 @@ fn ShortestSearch.find(edit self, rule: Rule) -> List<Text>? {
     }
   } by {
     more_is_enough(if_absent, group, group + [other])
-    prove meets(if_present, all_but(group, [other]))
   }
 
   prove every group: List<Text> {

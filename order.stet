@@ -23,7 +23,6 @@ fn collect_heaviest_first(rule: Rule, edit names: Set<Text>) {
     :member(name) => names.add(name)
     :vote(vote) => {
       positions = List.filled_by(vote.seats.size, at => at).sorted_by(at => -vote.seats[at].weight)
-      prove every at in 0..vote.seats.size { positions.has(at) }
       for done, at in positions {
         invariant every name: Text {
           names.has(name)

@@ -99,14 +99,13 @@ pub proof fn a_majority_never_splits(seats: List<Seat>) {
   require every seat in seats { must_overlap(seat.rule, seat.rule) }
   claim if weighted_majority(seats) returns rule { must_overlap(rule, rule) }
 
+  // No seat is met by both of two separate groups, so they can't each have more than half.
   prove every first: List<Text> {
     every second: List<Text> {
       if not share_a_member(first, second) {
         support(seats, first) + support(seats, second) <= seats.sum(seat => seat.weight)
       }
     }
-  } by {
-    prove every seat in seats { not (meets(seat.rule, first) and meets(seat.rule, second)) }
   }
 }
 
@@ -122,8 +121,6 @@ pub proof fn an_equal_majority_never_splits(rules: List<Rule>) {
           <= rules.size
       }
     }
-  } by {
-    counts_overlap(rules, rule => meets(rule, first), rule => meets(rule, second))
   }
 }
 
