@@ -20,9 +20,12 @@
 5. The smallest groups are the whole rule: each is enough, none has a member to spare, and every
    sufficient group contains one.
 6. If I'm told that a rule survives n losses, it survives any n, and some n + 1 stop it.
+7. No list that I'm given has a name or a group twice, and each group is sorted, so I can count
+   them and compare them with `==`.
 
 ## Other rules that a user would notice
-- A vote that needs more weight than it has isn't an error. It is never met.
+- A vote that needs more weight or rules than it has, however many more, isn't an error. It is
+  never met.
 - A negative weight, count or threshold is the caller's mistake, and panics.
 - A seat of weight 0 is allowed. Its members are listed, and never matter.
 - A rule is simplified as it's built. A settled seat is dropped, a settled vote becomes `:always_met`

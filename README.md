@@ -46,11 +46,11 @@ strangers make no difference.
 | On a rule | What it returns |
 |-|-|
 | `accepts(group)` | Whether the group is enough. |
-| `members()` | The names that the rule mentions. |
+| `members()` | The names that the rule mentions, once each, as they first appear. |
 | `substitute(name, rule)` | The rule with another in that member's place. |
 | `with_present(names)`, `with_absent(names)` | What the others still have to meet. An absence doesn't shrink a majority. |
 | `dual()` | The rule that's met by the groups that can block this one. |
-| `minimal_groups()` | Every sufficient group with nobody to spare, sorted. |
+| `minimal_groups()` | Every sufficient group with nobody to spare, once each, shortest first and then sorted. |
 | `shortest_group()`, `shortest_blocking_group()` | A group with the fewest members that meets the rule, or blocks it, if there is one. |
 | `losses_survived()` | `:up_to(n)` if any n members can be lost and no more, or else `:never_met` or `:unlimited`. |
 | `overlap(other)` | `:always`, or `:separate(first, second)` with two sufficient groups that share nobody. `always_overlaps(other)` gives just a Bool. |
@@ -74,23 +74,37 @@ from someone you don't trust. These times are from bench/main.stet.
 The last is the awkward kind, and each further member nearly doubles its time.
 
 ## What's proved
-These hold for all rules and groups, as long as a call has enough memory and stack.
+These hold for all rules and groups. They stop where a call runs out of memory or stack, they don't
+say how long it takes, and they rely on what Stet's standard library claims of its sets and sorts.
 - Each way of building, substituting and fixing gives a rule that's met just as the tables say, and
   `accepts` gives that answer.
+- Substituting or fixing names that a rule doesn't mention gives a rule that's `==` to it.
+- `members()` has just the names that the rule mentions, once each.
 - Adding members never makes a sufficient group insufficient.
 - The dual accepts exactly the groups whose loss stops the rule, and taking it twice gives a rule
   that's `==` to the original.
 - Two rules are said to always overlap exactly when they do. Otherwise the two groups that are shown
   are each enough, share nobody and have no member to spare.
+- A majority, weighted or not, always overlaps itself if each of its seats does.
 - Each of the smallest groups is enough and has no member to spare, and every sufficient group
-  contains one.
+  contains one. None is listed twice. The shortest come first, and those of one size are sorted.
+- Two rules have `==` lists of smallest groups exactly when they accept the same groups.
 - A rule that's said to survive n losses survives any n, and some n + 1 stop it. The shortest groups
   are as short as any, and `implies` and `is_equivalent` are exact.
-- The searches end, and no sum of weights overflows.
+- Every group that you're given, whether smallest, shortest, blocking or separate, is sorted and has
+  no name twice. So its size is its number of members, and you can compare it with `==`.
+- The searches end and never panic, and no sum of weights overflows.
+
+## What's checked at run time
+A negative weight, count or threshold panics where it's given. Tests try each.
 
 ## What's only tested
-- That lists come in the order described, with no group or name twice, and how a rule prints.
-- That a search always finds a next member to fix. It would panic if it didn't.
+- That `members()` lists names in the order in which they first appear.
+- Just how a rule is simplified as it's built, and so which of the names that you gave it still
+  mentions, such as those in a seat of weight 0. The proofs cover this only in part.
+- How a rule prints.
 - Speed, on a few rules with far too many groups to try.
 
-The tests also compare the answers with a plain model that tries every group of six people.
+The tests also compare the answers with a plain model that tries every group of six people. Its
+rules are drawn at random, with weights from 0 to the largest Int, and with duals, substitutions and
+fixed members at any level.
