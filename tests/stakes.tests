@@ -1,5 +1,5 @@
 // Votes with so many large, uneven weights that trying their groups would never finish.
-import quorum { Seat, all_of, majority, member, weighted_at_least, weighted_majority }
+import quorum { Seat, all_of, majority, member, members, weighted_at_least, weighted_majority }
 import random
 
 fn stakes(prefix: Str, count: Size) -> List<Seat> {
@@ -50,4 +50,13 @@ test "the worst losses are the heaviest stakes" {
 test "it takes two of three houses to block" {
   rule = majority(["a", "b", "c"].map(house => weighted_majority(stakes(house, 25))))
   expect rule.losses_survived() == :up_to(2 * fewest_to_block(stakes("a", 25)) - 1)
+}
+
+test "sites with uneven stakes are blocked by two servers in each of the heaviest" {
+  seats = stakes("site", 30).map(seat => Seat {
+    ..seat,
+    rule: majority(members(["{seat.rule}-a", "{seat.rule}-b", "{seat.rule}-c"])),
+  })
+
+  expect weighted_majority(seats).losses_survived() == :up_to(2 * fewest_to_block(seats) - 1)
 }
