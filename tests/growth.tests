@@ -1,0 +1,78 @@
+// Drawn families of ordinary rules, whose answers are known from their shape. They have enough
+// members that a search which tried their groups, or their totals of weight, would never finish.
+import quorum { Rule, Seat, at_least, members, weighted_at_least }
+import random
+
+fn servers(site: Int, count: Size) -> List<Rule> {
+  members(List.filled_by(count, at => "{site}-{at}"))
+}
+
+fn draw_stakes(edit rng: random.Rng, rules: [Rule]) -> List<Seat> {
+  rules.map(rule => Seat { weight: 1 + rng.below(1_000_000_000), rule })
+}
+
+// The least weight that's more than this share of the stakes.
+fn more_than(percent: Int, seats: [Seat]) -> Int {
+  seats.sum(seat => seat.weight) * percent / 100 + 1
+}
+
+// What the heaviest 0, 1, 2 and so on of these weights add up to.
+fn heaviest_totals(weights: [Int]) -> List<Int> {
+  var totals: List<Int> = [0]
+  for at, weight in weights.sorted().reversed() { totals.push(totals[at] + weight) }
+  totals
+}
+
+// The fewest members who bring `needed`, if each seat takes one, two or three of its own. Of the
+// seats that take the same number, the heaviest are best, so this tries each count of each.
+fn fewest_members(seats: [Seat], costs: [Int], needed: Int) -> Int? {
+  totals = [1, 2, 3].map(
+    cost => heaviest_totals(List.filled_by(seats.size, at => if costs[at] == cost {
+      seats[at].weight
+    } else {
+      0
+    }))
+  )
+
+  var sizes = List<Int>()
+  for ones, first in totals[0] {
+    for twos, second in totals[1] {
+      threes = totals[2].find_where(third => first + second + third >= needed) else continue
+      sizes.push(ones + 2 * twos + 3 * threes)
+    }
+  }
+
+  sizes.min()
+}
+
+test "any weighted vote of separate sites has its shortest groups found" (seed: u64) {
+  var rng = random.new(seed)
+  to_meet = List.filled_by(40, _ => rng.between(1, 3))
+  to_block = List.filled_by(40, _ => rng.between(1, 3))
+  sites =
+    List.filled_by(40, at => at_least(to_meet[at], servers(at, to_meet[at] + to_block[at] - 1)))
+  seats = draw_stakes(edit rng, sites)
+  needed = more_than(rng.between(30, 70), seats)
+  spare = seats.sum(seat => seat.weight) - needed
+
+  rule = weighted_at_least(needed, seats)
+  expect rule.shortest_group()?.size == fewest_members(seats, to_meet, needed)
+  expect rule.shortest_blocking_group()?.size == fewest_members(seats, to_block, spare + 1)
+}
+
+test "a few servers that are in two sites each don't stop that" (seed: u64) {
+  var rng = random.new(seed)
+  seats = draw_stakes(edit rng, List.filled_by(40, site => at_least(2, servers(site, 3))))
+  separate = weighted_at_least(more_than(50, seats), seats)
+  fewest = separate.shortest_group()?.size else panic("a majority can be met")
+
+  var rule = copy separate
+  count = rng.between(1, 3)
+  for site in 0..count {
+    rule = rule.substitute("{site}-0", quorum.member("{site + 20}-0"))
+  }
+
+  // Each shared server can save one member at most.
+  group = rule.shortest_group() else panic("a majority can be met")
+  expect rule.accepts(group) and fewest - count <= group.size <= fewest
+}
