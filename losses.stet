@@ -54,18 +54,65 @@ pub fn Rule.shortest_group(self) -> List<Text>? {
 type ShortestSearch { order: List<Text>, known: Map<Rule, List<Text>?> = Map() }
   claim every rule, group in @known { is_shortest(rule, group) }
 
-// allow(deep-input): Each call fixes a member, so it goes no deeper than the rule has members.
+// Each shared member who's fixed out of turn can double the search.
+const few_shared_members = 8
+
+// allow(deep-input): Each call fixes a member or enters a seat, so the rule's size limits the depth.
 fn ShortestSearch.find(edit self, rule: Rule) -> List<Text>? {
   proved require has_all_members(@order, rule)
   claim is_shortest(rule, result)
   claim terminates
-  decreases mention_count(rule)
+  decreases (mention_count(rule), 1)
 
-  if rule is :never_met { return none }
-  if rule is :always_met { return [] }
+  vote = match rule {
+    :never_met => return none
+    :always_met => return []
+    :member(name) => return [name]
+    :vote(own) => own
+  }
+
   if @known.get(rule) is some(group) { return copy group }
 
-  name = next_member(rule, @order)
+  shared = shared_members(vote)
+  best = if shared.is_empty() {
+    @find_by_seats(vote)
+  } else {
+    // If only a few members tie the seats together, fixing those first soon parts them.
+    first = @order.first_where(name => shared.size <= few_shared_members and shared.has(name))
+    @find_by_member(rule, first else next_member(rule, @order))
+  }
+
+  @known[rule] = best
+  best
+}
+
+// Answers for each seat alone, which is enough if they share no members.
+fn ShortestSearch.find_by_seats(edit self, vote: Vote) -> List<Text>? {
+  proved require has_all_members(@order, :vote(vote)) and are_separate(vote.seats)
+  claim is_shortest(:vote(vote), result)
+  claim terminates
+  decreases (mention_count(:vote(vote)), 0)
+
+  var groups = List<List<Text>>()
+  for at, seat in vote.seats {
+    invariant groups.size == at and @order == old @order
+    invariant every i in 0..at { is_shortest(vote.seats[i].rule, groups[i]) }
+
+    proof a_seat_is_smaller(vote, at)
+    proof everyone_is_enough(seat.rule, @order)
+    groups.push(@find(seat.rule) else panic("a seat that isn't settled can be met"))
+  }
+
+  join_shortest(vote, groups)
+}
+
+// Tries the groups that have this member, and those that don't.
+fn ShortestSearch.find_by_member(edit self, rule: Rule, name: Text) -> List<Text>? {
+  proved require has_all_members(@order, rule) and mentions(rule, name)
+  claim is_shortest(rule, result)
+  claim terminates
+  decreases (mention_count(rule), 0)
+
   (if_present, if_absent) = rule.split(name)
   others = @find(if_present)
 
@@ -107,7 +154,6 @@ fn ShortestSearch.find(edit self, rule: Rule) -> List<Text>? {
     best = rest + [name]
   }
 
-  @known[rule] = best
   best
 }
 

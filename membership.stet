@@ -55,7 +55,7 @@ pub spec fn is_ascending(names: [Text]) -> Bool {
 
 // How many times a rule names a member. Searches end because fixing a member lowers it.
 pub spec fn mention_count(rule: Rule) -> Int {
-  claim result >= 0
+  claim result >= if is_settled(rule) { 0 } else { 1 }
 
   match rule {
     :always_met | :never_met => 0
@@ -105,4 +105,24 @@ proof fn nobody_is_not_enough(rule: Rule) {
       nobody_is_not_enough(seat.rule)
     }
   }
+}
+
+// Only `never_met` isn't met by all of its members.
+proof fn everyone_is_enough(rule: Rule, group: [Text]) {
+  require has_all_members(group, rule), rule is not :never_met
+  claim meets(rule, group)
+
+  if rule is :vote(vote) {
+    prove every seat in vote.seats { meets(seat.rule, group) } by {
+      everyone_is_enough(seat.rule, group)
+    }
+  }
+}
+
+// A vote has a second seat, which mentions someone.
+proof fn a_seat_is_smaller(vote: Vote, at: Int) {
+  require 0 <= at < vote.seats.size
+  claim mention_count(vote.seats[at].rule) < mention_count(:vote(vote))
+
+  sum_without(vote.seats, at, seat => mention_count(seat.rule))
 }

@@ -8,7 +8,8 @@ pub module
 
 must only panic explicitly
 
-part dual, membership, substitution, implication, overlap, groups, losses, shortcut, order, showing
+part dual, membership, substitution, showing
+part implication, overlap, groups, losses, separate, shortcut, order
 
 // A rule is a plain value. `==` compares how two rules are written.
 pub type Rule = always_met | never_met | member(Text) | vote(Vote)
