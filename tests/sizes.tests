@@ -35,3 +35,12 @@ test "a large cluster can add one member in a step, but not two" {
   expect before.always_overlaps(majority(numbered(52, at => "node{at}")))
   expect not before.always_overlaps(majority(numbered(53, at => "node{at}")))
 }
+
+test "a rule about all the servers can come before or after one about their sites" {
+  by_site = majority(List.filled_by(17, site => majority(numbered(3, at => "{site}-{at}"))))
+  servers = numbered(51, at => "{at % 17}-{at / 17}")
+  reads = quorum.at_least(34, servers)
+  expect by_site.always_overlaps(reads) and reads.always_overlaps(by_site)
+  expect all_of([by_site, majority(servers)]).losses_survived() == :up_to(17)
+  expect all_of([majority(servers), by_site]).losses_survived() == :up_to(17)
+}
