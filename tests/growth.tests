@@ -1,6 +1,6 @@
 // Drawn families of ordinary rules, whose answers are known from their shape. They have enough
 // members that a search which tried their groups, or their totals of weight, would never finish.
-import quorum { Rule, Seat, at_least, members, weighted_at_least }
+import quorum { Rule, Seat, all_of, any_of, at_least, majority, members, weighted_at_least }
 import random
 
 fn servers(site: Int, count: Size) -> List<Rule> {
@@ -75,4 +75,46 @@ test "a few servers that are in two sites each don't stop that" (seed: u64) {
   // Each shared server can save one member at most.
   group = rule.shortest_group() else panic("a majority can be met")
   expect rule.accepts(group) and fewest - count <= group.size <= fewest
+}
+
+fn shuffled(edit rng: random.Rng, rules: [Rule]) -> List<Rule> {
+  var mixed = copy rules
+  rng.shuffle(edit mixed)
+  mixed
+}
+
+test "a count of servers is checked against their sites, whichever comes first" (seed: u64) {
+  var rng = random.new(seed)
+  sites = List.filled_by(21, site => servers(site, 3))
+  by_site = majority(shuffled(edit rng, sites.map(site => majority(site))))
+  count = rng.between(38, 45)
+  by_count = at_least(count, shuffled(edit rng, sites.flat_map(site => copy site)))
+
+  // It takes 22 servers to meet the sites' rule, and there are 63.
+  both = shuffled(edit rng, [by_site, by_count])
+  expect both[0].always_overlaps(both[1]) == (count + 22 > 63)
+}
+
+test "a count of servers is joined to a need for every site, in any order" (seed: u64) {
+  var rng = random.new(seed)
+  sites = List.filled_by(24, site => servers(site, 2))
+  count = rng.between(20, 30)
+  by_count = at_least(count, shuffled(edit rng, sites.flat_map(site => copy site)))
+  rule = all_of(shuffled(edit rng, [by_count] + sites.map(site => any_of(site))))
+  expect rule.shortest_group()?.size == max(count, 24)
+}
+
+test "a count of holders is joined to a vote by stake, in either order" (seed: u64) {
+  var rng = random.new(seed)
+  holders = servers(0, 80)
+  seats = draw_stakes(edit rng, holders)
+  needed = more_than(rng.between(50, 75), seats)
+  count = rng.between(20, 50)
+  rule = all_of(shuffled(edit rng, [at_least(count, holders), weighted_at_least(needed, seats)]))
+  expect rule.shortest_group()?.size == max(count, fewest_holders(seats, needed))
+}
+
+fn fewest_holders(seats: [Seat], needed: Int) -> Int {
+  totals = heaviest_totals(seats.map(seat => seat.weight))
+  totals.find_where(total => total >= needed) else panic("everyone together is enough")
 }
