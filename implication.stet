@@ -33,7 +33,7 @@ fn counterexample(premise: Rule, goal: Rule) -> List<Text>? {
 
   claim if result is some(group) { has_no_repeats(group) }
 
-  var search = CounterexampleSearch { order: search_order(premise) }
+  var search = CounterexampleSearch { order: joint_search_order(premise, goal) }
   search.find(premise, goal)
 }
 

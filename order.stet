@@ -3,12 +3,23 @@
 part of quorum
 
 // Lists a rule's members with the heaviest seats first, which settles votes soonest, and each
-// nested rule's members together. A search keeps to one order throughout, so that its branches have
-// fixed the same members and often leave the same rule.
+// nested rule's members together. Among equal seats, the most intricate rule sets the order of its
+// members. A search keeps to one order throughout, so that its branches have fixed the same members
+// and often leave the same rule.
 fn search_order(rule: Rule) -> List<Text> {
   claim has_all_members(result, rule)
 
   var names = Set<Text>()
+  collect_heaviest_first(rule, edit names)
+  names.into_list()
+}
+
+// The same for a search over two rules, where the more intricate one sets the order.
+fn joint_search_order(rule: Rule, other: Rule) -> List<Text> {
+  claim has_all_members(result, rule)
+
+  var names = Set<Text>()
+  if intricacy(other) > intricacy(rule) { collect_heaviest_first(other, edit names) }
   collect_heaviest_first(rule, edit names)
   names.into_list()
 }
@@ -22,7 +33,8 @@ fn collect_heaviest_first(rule: Rule, edit names: Set<Text>) {
     :always_met | :never_met => {}
     :member(name) => names.add(name)
     :vote(vote) => {
-      positions = List.filled_by(vote.seats.size, at => at).sorted_by(at => -vote.seats[at].weight)
+      ranks = vote.seats.map(seat => (-seat.weight, -intricacy(seat.rule)))
+      positions = List.filled_by(vote.seats.size, at => at).sorted_by(at => ranks[at])
       for done, at in positions {
         invariant every name: Text {
           names.has(name)
@@ -34,6 +46,27 @@ fn collect_heaviest_first(rule: Rule, edit names: Set<Text>) {
       }
     }
   }
+}
+
+// Estimates how much a rule suffers if its members are fixed in another rule's order. A plain count
+// hardly does, since only one tally has to be kept. Small sites and uneven weights suffer most.
+fn intricacy(rule: Rule) -> F64 {
+  (bits, mentions) = tally_size(rule)
+  bits / mentions
+}
+
+// Returns about how many bits hold the tallies of a rule's votes, and how often it names a member.
+fn tally_size(rule: Rule) -> (F64, F64) {
+  :vote(vote) = rule else return (0.0, 1.0)
+  total = vote.seats.sum(seat => F64(seat.weight))
+  var bits = min(total.log2(), F64(vote.seats.size)), mentions = 0.0
+  for seat in vote.seats {
+    (seat_bits, seat_mentions) = tally_size(seat.rule)
+    bits += seat_bits
+    mentions += seat_mentions
+  }
+
+  (bits, mentions)
 }
 
 // Returns the first name in the order that an unsettled rule still mentions.
