@@ -1,5 +1,7 @@
 // Votes with so many large, uneven weights that trying their groups would never finish.
-import quorum { Seat, all_of, majority, member, members, weighted_at_least, weighted_majority }
+import quorum {
+  Seat, all_of, any_of, majority, member, members, weighted_at_least, weighted_majority,
+}
 import random
 
 fn stakes(prefix: Str, count: Size) -> List<Seat> {
@@ -59,4 +61,14 @@ test "sites with uneven stakes are blocked by two servers in each of the heavies
   })
 
   expect weighted_majority(seats).losses_survived() == :up_to(2 * fewest_to_block(seats) - 1)
+}
+
+test "a vote that passes by two thirds, or by a majority with the chair, overlaps itself" {
+  seats = stakes("holder", 50)
+  rule = any_of([
+    weighted_at_least(seats.sum(seat => seat.weight) * 2 / 3, seats),
+    all_of([weighted_majority(seats), member("chair")]),
+  ])
+
+  expect rule.always_overlaps(rule)
 }
