@@ -118,3 +118,23 @@ fn fewest_holders(seats: [Seat], needed: Int) -> Int {
   totals = heaviest_totals(seats.map(seat => seat.weight))
   totals.find_where(total => total >= needed) else panic("everyone together is enough")
 }
+
+// Draws a house with several ways to pass a vote. Each takes its own majority of the same stakes,
+// and perhaps some officers, so the house can't split in two.
+fn draw_house(edit rng: random.Rng, house: Int) -> Rule {
+  holders = servers(house, 60)
+  seats = draw_stakes(edit rng, holders)
+  ways = List.filled_by(rng.between(2, 4), way => {
+    officers = members(List.filled_by(rng.below(3), at => "officer {house}-{way}-{at}"))
+    vote = weighted_at_least(more_than(rng.between(50, 80), seats), seats)
+    all_of(shuffled(edit rng, officers + [vote]))
+  })
+
+  if rng.chance(0.5) { any_of(ways) } else { all_of([at_least(15, holders), any_of(ways)]) }
+}
+
+test "houses with several ways to pass overlap themselves, alone or together" (seed: u64) {
+  var rng = random.new(seed)
+  rule = majority(List.filled_by(rng.between(1, 3), house => draw_house(edit rng, house)))
+  expect rule.always_overlaps(rule)
+}
