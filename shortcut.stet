@@ -4,32 +4,69 @@
 // what it has seen would try them all. This lets it stop where the weights alone settle the matter.
 part of quorum
 
+// Votes are only taken apart near the top of a rule, since doing so at every level takes
+// exponential time. Further down, they're only compared seat by seat.
+const levels_taken_apart = 6
+
+// Checking each case of one rule against each of another is slower than a search if there are many.
+const most_cases = 16
+
 // If this returns true, `premise` implies `goal`. False says nothing.
 fn plainly_implies(premise: Rule, goal: Rule) -> Bool {
   claim if result { entails(premise, goal) }
   claim if premise is :never_met or goal is :always_met { result }
 
-  // The last two only look one level down, since trying them at every level takes exponential time.
-  implies_seat_by_seat(premise, goal)
-    or (premise is :vote(vote) and needs_a_seat_that_implies(vote, goal))
-    or (goal is :vote(vote) and implies_a_deciding_seat(premise, vote))
+  implies_within(premise, goal, levels_taken_apart)
+}
+
+// allow(deep-input): Each call enters a seat, so it goes no deeper than the rules are nested.
+fn implies_within(premise: Rule, goal: Rule, levels: Size) -> Bool {
+  claim if result { entails(premise, goal) }
+  claim if premise is :never_met or goal is :always_met { result }
+  claim terminates
+  decreases (vote_count(premise) + vote_count(goal), 1)
+
+  if premise is :never_met or goal is :always_met { return true }
+  if premise is :member(name) and goal is :member(other) { return name == other }
+  lower = max(levels - 1, 0)
+  if premise is :vote(given)
+      and goal is :vote(wanted)
+      and implies_seat_by_seat(given, wanted, lower) {
+    return true
+  }
+
+  if levels == 0 { return false }
+  if premise is :vote(vote) and vote.seats.size <= most_cases and vote.is_any() {
+    return vote.seats.all(seat => implies_within(seat.rule, goal, lower))
+  }
+
+  if goal is :vote(vote) and vote.seats.size <= most_cases and vote.is_all() {
+    return vote.seats.all(seat => implies_within(premise, seat.rule, lower))
+  }
+
+  (premise is :vote(vote) and needs_a_seat_that_implies(vote, goal, lower))
+    or (goal is :vote(vote) and implies_a_deciding_seat(premise, vote, lower))
+}
+
+// Whether any one seat is enough.
+fn Vote.is_any(self) -> Bool { @seats.all(seat => seat.weight >= @needed) }
+
+// Whether every seat is needed.
+fn Vote.is_all(self) -> Bool {
+  spare = total_weight(@seats) - @needed
+  @seats.all(seat => seat.weight > spare)
 }
 
 // Pairs each seat of the premise with one of the goal that it implies. The goal then falls short of
 // the premise's support by no more than the weight that found no match.
-fn implies_seat_by_seat(premise: Rule, goal: Rule) -> Bool {
-  claim if result { entails(premise, goal) }
-  claim if premise is :never_met or goal is :always_met { result }
+fn implies_seat_by_seat(given: Vote, wanted: Vote, levels: Size) -> Bool {
+  claim if result { entails(:vote(given), :vote(wanted)) }
   claim terminates
-  decreases vote_count(premise)
-
-  if premise is :never_met or goal is :always_met { return true }
-  if premise is :member(name) { return goal is :member(other) and name == other }
-  :vote(given) = premise else return false
-  :vote(wanted) = goal else return false
+  decreases (vote_count(:vote(given)) + vote_count(:vote(wanted)), 0)
 
   var margin = given.needed - wanted.needed, unpaired = copy wanted.seats
   for at, seat in given.seats {
+    invariant every left in unpaired { wanted.seats.has(left) }
     invariant every group: List<Text> {
       support(wanted.seats, group) - support(unpaired, group) - wanted.needed
         >= support(given.seats[..at], group) - given.needed + margin
@@ -37,7 +74,7 @@ fn implies_seat_by_seat(premise: Rule, goal: Rule) -> Bool {
 
     if margin < 0 { return false }
     var found = 0
-    while found < unpaired.size and not implies_seat_by_seat(seat.rule, unpaired[found].rule) {
+    while found < unpaired.size and not implies_within(seat.rule, unpaired[found].rule, levels) {
       found += 1
     }
 
@@ -51,17 +88,21 @@ fn implies_seat_by_seat(premise: Rule, goal: Rule) -> Bool {
   margin >= 0
 }
 
-fn needs_a_seat_that_implies(premise: Vote, goal: Rule) -> Bool {
+fn needs_a_seat_that_implies(premise: Vote, goal: Rule, levels: Size) -> Bool {
   claim if result { entails(:vote(premise), goal) }
+  claim terminates
+  decreases (vote_count(:vote(premise)) + vote_count(goal), 0)
 
   spare = total_weight(premise.seats) - premise.needed
-  premise.seats.any(seat => seat.weight > spare and implies_seat_by_seat(seat.rule, goal))
+  premise.seats.any(seat => seat.weight > spare and implies_within(seat.rule, goal, levels))
 }
 
-fn implies_a_deciding_seat(premise: Rule, goal: Vote) -> Bool {
+fn implies_a_deciding_seat(premise: Rule, goal: Vote, levels: Size) -> Bool {
   claim if result { entails(premise, :vote(goal)) }
+  claim terminates
+  decreases (vote_count(premise) + vote_count(:vote(goal)), 0)
 
-  goal.seats.any(seat => seat.weight >= goal.needed and implies_seat_by_seat(premise, seat.rule))
+  goal.seats.any(seat => seat.weight >= goal.needed and implies_within(premise, seat.rule, levels))
 }
 
 spec fn vote_count(rule: Rule) -> Int {
