@@ -72,3 +72,17 @@ test "a vote that passes by two thirds, or by a majority with the chair, overlap
 
   expect rule.always_overlaps(rule)
 }
+
+test "two thirds of the stakes overlap two thirds of the holders, and majorities don't" {
+  seats = stakes("holder", 60)
+  holders = seats.map(seat => seat.rule)
+  by_stake = weighted_at_least(seats.sum(seat => seat.weight) * 2 / 3, seats)
+  expect by_stake.always_overlaps(quorum.at_least(40, holders))
+  expect not majority(holders).always_overlaps(weighted_majority(seats))
+}
+
+test "stakes that are counted in a smaller unit give the same majority" {
+  seats = stakes("holder", 60)
+  tenths = seats.map(seat => Seat { ..seat, weight: 10 * seat.weight })
+  expect weighted_majority(seats).is_equivalent(weighted_majority(tenths))
+}
