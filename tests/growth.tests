@@ -138,3 +138,32 @@ test "houses with several ways to pass overlap themselves, alone or together" (s
   rule = majority(List.filled_by(rng.between(1, 3), house => draw_house(edit rng, house)))
   expect rule.always_overlaps(rule)
 }
+
+test "a count of holders is checked against a vote by stake, whichever comes first" (seed: u64) {
+  var rng = random.new(seed)
+  holders = servers(0, 60)
+  seats = draw_stakes(edit rng, holders)
+  needed = more_than(rng.between(40, 80), seats)
+
+  // They overlap if there aren't enough holders to go round. The count is drawn near that point.
+  fewest = fewest_holders(seats, needed)
+  count = 60 - fewest + rng.between(-3, 3)
+  by_count = at_least(count, shuffled(edit rng, holders))
+  both = shuffled(edit rng, [by_count, weighted_at_least(needed, seats)])
+  expect both[0].always_overlaps(both[1]) == (count + fewest > 60)
+}
+
+test "a vote is the same in any unit" (seed: u64) {
+  var rng = random.new(seed)
+  seats = draw_stakes(edit rng, servers(0, 60))
+  needed = more_than(rng.between(30, 70), seats)
+  rules = List.filled_by(2, _ => {
+    unit = 1 + rng.below(1 << rng.between(1, 32))
+    weighted_at_least(i128(needed) * unit, seats.map(seat => Seat {
+      ..seat,
+      weight: seat.weight * unit,
+    }))
+  })
+
+  expect rules[0].is_equivalent(rules[1])
+}
