@@ -9,7 +9,7 @@ pub module
 must only panic explicitly
 
 part dual, membership, substitution, showing
-part implication, overlap, groups, losses, separate, shortcut, order
+part implication, overlap, groups, losses, separate, shortcut, exchange, order
 
 // A rule is a plain value. `==` compares how two rules are written.
 pub type Rule = always_met | never_met | member(Text) | vote(Vote)

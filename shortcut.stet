@@ -57,35 +57,45 @@ fn Vote.is_all(self) -> Bool {
   @seats.all(seat => seat.weight > spare)
 }
 
-// Pairs each seat of the premise with one of the goal that it implies. The goal then falls short of
-// the premise's support by no more than the weight that found no match.
+// Pairs each seat of the premise with one of the goal that it implies. Even if all the unpaired
+// seats are met, the pairs have to bring the weight that's still missing, which may be enough for
+// the goal.
 fn implies_seat_by_seat(given: Vote, wanted: Vote, levels: Size) -> Bool {
   claim if result { entails(:vote(given), :vote(wanted)) }
   claim terminates
   decreases (vote_count(:vote(given)) + vote_count(:vote(wanted)), 0)
 
-  var margin = given.needed - wanted.needed, unpaired = copy wanted.seats
+  var missing = given.needed, pairs = List<Pairing>()
+  var unpaired = List.filled_by(wanted.seats.size, at => at)
   for at, seat in given.seats {
-    invariant every left in unpaired { wanted.seats.has(left) }
+    invariant missing >= 1 and every left in unpaired { 0 <= left < wanted.seats.size }
     invariant every group: List<Text> {
-      support(wanted.seats, group) - support(unpaired, group) - wanted.needed
-        >= support(given.seats[..at], group) - given.needed + margin
+      wanted_support(pairs, group) + unpaired.sum(left => if meets(wanted.seats[left].rule, group) {
+        wanted.seats[left].weight
+      } else {
+        0
+      }) == support(wanted.seats, group)
     }
 
-    if margin < 0 { return false }
+    invariant every group: List<Text> {
+      given_support(pairs, group) - missing >= support(given.seats[..at], group) - given.needed
+    }
+
     var found = 0
-    while found < unpaired.size and not implies_within(seat.rule, unpaired[found].rule, levels) {
+    while found < unpaired.size
+        and not implies_within(seat.rule, wanted.seats[unpaired[found]].rule, levels) {
       found += 1
     }
 
     if found < unpaired.size {
-      margin -= max(seat.weight - unpaired.remove(found).weight, 0)
+      pairs.push(Pairing { given: seat.weight, wanted: wanted.seats[unpaired.remove(found)] })
     } else {
-      margin -= seat.weight
+      missing -= seat.weight
+      if missing <= 0 { return false }
     }
   }
 
-  margin >= 0
+  is_worth(pairs, missing, wanted.needed)
 }
 
 fn needs_a_seat_that_implies(premise: Vote, goal: Rule, levels: Size) -> Bool {
