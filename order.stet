@@ -14,12 +14,13 @@ fn search_order(rule: Rule) -> List<Text> {
   names.into_list()
 }
 
-// The same for a search over two rules, where the more intricate one sets the order.
+// The same for a search over two rules. The other sets the order only if it's far more intricate,
+// since a counterexample is found soonest in the order of the rule that it has to meet.
 fn joint_search_order(rule: Rule, other: Rule) -> List<Text> {
   claim has_all_members(result, rule)
 
   var names = Set<Text>()
-  if intricacy(other) > intricacy(rule) { collect_heaviest_first(other, edit names) }
+  if intricacy(other) > 2.0 * intricacy(rule) { collect_heaviest_first(other, edit names) }
   collect_heaviest_first(rule, edit names)
   names.into_list()
 }
