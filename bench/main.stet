@@ -24,6 +24,22 @@ fn stakes(count: Size) -> List<Seat> {
   numbered(count, at => "holder{at}").map(rule => Seat { weight: 1 + rng.below(1 << 40), rule })
 }
 
+fn weighted_sites(count: Size) -> Rule {
+  seats = stakes(count)
+  quorum.weighted_majority(List.filled_by(count, site => Seat {
+    weight: seats[site].weight,
+    rule: majority(numbered(3, at => "{site}-{at}")),
+  }))
+}
+
+// A majority of the stakes and a majority of sites of three, both made up of the same members.
+fn stakes_and_sites(count: Size) -> Rule {
+  seats = stakes(3 * count)
+  by_site =
+    List.filled_by(count, site => majority(List.filled_by(3, at => seats[3 * site + at].rule)))
+  all_of([quorum.weighted_majority(seats), majority(by_site)])
+}
+
 // Two separate groups meet this only if the stakes can be split exactly in half.
 fn half_of_the_stakes(count: Size) -> Rule {
   seats = stakes(count).map(seat => Seat { ..seat, weight: 2 * seat.weight })
@@ -50,8 +66,10 @@ fn main() {
   time_checks("A majority of 101", cluster(101))
   time_checks("11 sites of 11", sites(11))
   time_checks("A majority of 100 uneven stakes", quorum.weighted_majority(stakes(100)))
+  time_checks("A majority of 100 sites of 3, with uneven stakes", weighted_sites(100))
   time_checks("A row and a column of a 7 by 7 grid", cross(7))
   time_checks("Half of 24 uneven stakes", half_of_the_stakes(24))
+  time_checks("A majority of 36 uneven stakes, and of their 12 sites", stakes_and_sites(12))
   time_groups("A majority of 21", cluster(21))
   time_groups("A row and a column of a 7 by 7 grid", cross(7))
 }
