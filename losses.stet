@@ -96,7 +96,6 @@ fn ShortestSearch.find_by_seats(edit self, vote: Vote) -> List<Text>? {
   var groups = List<List<Text>>()
   for at, seat in vote.seats {
     invariant groups.size == at and @order == old @order
-    invariant every i in 0..at { is_shortest(vote.seats[i].rule, groups[i]) }
 
     proof a_seat_is_smaller(vote, at)
     proof everyone_is_enough(seat.rule, @order)

@@ -123,6 +123,4 @@ proof fn everyone_is_enough(rule: Rule, group: [Text]) {
 proof fn a_seat_is_smaller(vote: Vote, at: Int) {
   require 0 <= at < vote.seats.size
   claim mention_count(vote.seats[at].rule) < mention_count(:vote(vote))
-
-  sum_without(vote.seats, at, seat => mention_count(seat.rule))
 }

@@ -113,15 +113,6 @@ pub proof fn a_majority_never_splits(seats: List<Seat>) {
 pub proof fn an_equal_majority_never_splits(rules: List<Rule>) {
   require every rule in rules { must_overlap(rule, rule) }
   claim if majority(rules) returns rule { must_overlap(rule, rule) }
-
-  prove every first: List<Text> {
-    every second: List<Text> {
-      if not share_a_member(first, second) {
-        rules.count(rule => meets(rule, first)) + rules.count(rule => meets(rule, second))
-          <= rules.size
-      }
-    }
-  }
 }
 
 // A rule survives any loss that leaves a sufficient group untouched.

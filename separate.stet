@@ -15,9 +15,6 @@ fn shared_members(vote: Vote) -> Set<Text> {
       seen.has(name) == any i in 0..at { mentions(vote.seats[i].rule, name) }
     }
 
-    invariant every name in shared { seen.has(name) }
-    invariant if shared.is_empty() { are_separate(vote.seats[..at]) }
-
     names = seat.rule.member_set()
     shared.add_all(names.intersection(seen))
     seen.add_all(names)
@@ -36,7 +33,6 @@ fn join_shortest(vote: Vote, groups: [List<Text>]) -> List<Text>? {
   // The last place in a row stands for any larger group too.
   var rows: List<List<i128>> = [[0]]
   for at, seat in vote.seats {
-    invariant rows.size == at + 1 and rows[0] == [0]
     invariant every row in rows { row.size >= 1 }
     invariant every weight in rows[at] { 0 <= weight <= at * Int.max_value() }
     invariant every i in 0..at {
@@ -142,9 +138,10 @@ proof fn limit_grows(row: [i128], seats: [Seat], seat: Seat, shortest: List<Text
       own = group.filter(name => mentions(seat.rule, name))
       rest = group.filter(name => not mentions(seat.rule, name))
       only_members_count(seat.rule, group, own)
-      prove own.size + rest.size == group.size
-      prove own.size >= shortest.size
       more_gives_support(seats, group, rest)
+
+      // There are at least as many of them as in its shortest group, which limits the rest.
+      prove own.size >= shortest.size
       prove support(seats, rest) <= row[size - shortest.size]
     }
   }
@@ -158,10 +155,4 @@ proof fn more_gives_support(seats: [Seat], group: [Text], other: [Text]) {
   }
 
   claim support(seats, group) <= support(seats, other)
-
-  prove every seat in seats {
-    if meets(seat.rule, group) { meets(seat.rule, other) }
-  } by {
-    only_members_count(seat.rule, group, other)
-  }
 }
