@@ -8,6 +8,11 @@
 - **What if a rule lists a member twice?** We count both seats, since that is also what happens when
   one member is substituted for another, as a proxy.
 - **How many members is "modest"?** We set no limit. README.md gives the sizes that are practical.
+  An awkward rule of about 45 members can take minutes and gigabytes, with no warning. The
+  alternative is a limit on work, past which a search fails.
+- **Does a rule that's never met "always overlap" another?** We say yes, since there are no two
+  groups to show. So a rule that has lost too many members passes an overlap check. The alternative
+  is a third answer that says so.
 
 ## Rules that must always hold
 1. A group is enough exactly when the rule, as I wrote it, says so. Nesting, substituting and fixing

@@ -59,19 +59,30 @@ strangers make no difference.
 A rule that's never met overlaps every rule, since it has no group to show. So check
 `losses_survived()` too before you rely on a rule.
 
+Members who are fixed as present are no longer part of the rule, so `overlap` doesn't count them as
+shared. Check it before you fix them.
+
+A rule prints its names just as they are, even with commas in them, so the text is only for people to
+read.
+
 ## How large a rule can be
-There's no limit, and `accepts` and `dual` are a single pass over the rule. But the searches are
-exact, and on an awkward rule their time and memory grow exponentially, so don't run them on rules
-from someone you don't trust. These times are from bench/main.stet.
+There's no limit. `dual` is a single pass over the rule, and so is `accepts`, which looks through the
+group for each name. But the searches are exact, and on an awkward rule their time and memory grow
+exponentially, so don't run them on rules from someone you don't trust. These times are from
+bench/main.stet.
 
 | Rule | Overlap with itself | Losses | Smallest groups |
 |-|-|-|-|
 | A majority of 21 | | | 1 s and 0.8 GB, for 352,716 |
-| A majority of 101, 11 sites of 11, or 100 uneven weights | under 1 ms | 25 ms or less | too many to list |
-| A row and a column of a 7 by 7 grid | 0.2 s | 60 ms | 0.1 s, for 49 |
-| Exactly half of 24 large, uneven weights | 1 s | under 1 ms | |
+| A majority of 101, 11 sites of 11, or 100 members or sites with uneven weights | under 1 ms | under 1 ms | too many to list |
+| A row and a column of a 7 by 7 grid | under 1 ms | 80 ms | 0.1 s, for 49 |
+| Exactly half of 24 large, uneven weights | 0.7 s | under 1 ms | |
+| A majority of 36 uneven weights, and also of the same members' 12 sites | under 1 ms | 3 s | |
 
-The last is the awkward kind, and each further member nearly doubles its time.
+The last two are awkward. Each further member nearly doubles the time of one, and each further site
+about triples that of the other. They aren't the only such rules. Take care beyond about 35 members
+wherever those with uneven weights also sit in sites or committees, whether in one rule or in two
+that you compare.
 
 ## What's proved
 These hold for all rules and groups. They stop where a call runs out of memory or stack, they don't
@@ -103,7 +114,8 @@ A negative weight, count or threshold panics where it's given. Tests try each.
 - Just how a rule is simplified as it's built, and so which of the names that you gave it still
   mentions, such as those in a seat of weight 0. The proofs cover this only in part.
 - How a rule prints.
-- Speed, on a few rules with far too many groups to try.
+- Speed, on drawn families of rules with far too many groups to try: weighted sites, head counts
+  beside sites or stakes, several ways to pass, and the same stakes in another unit.
 
 The tests also compare the answers with a plain model that tries every group of six people. Its
 rules are drawn at random, with weights from 0 to the largest Int, and with duals, substitutions and
