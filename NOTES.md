@@ -1,18 +1,7 @@
 # Notes
 
 ## Open questions about the spec
-- **What is a "smallest" sufficient group?** We take it to be one with nobody to spare, so they can
-  differ in size. "Ann alone, or Bob and Cy" has two. Keeping only the shortest would lose part of
-  the rule.
-- **Is exactly half a majority?** We say no. A tie isn't enough, so two majorities always overlap.
-- **What if a rule lists a member twice?** We count both seats, since that is also what happens when
-  one member is substituted for another, as a proxy.
-- **How many members is "modest"?** We set no limit. README.md gives the sizes that are practical.
-  An awkward rule of about 45 members can take minutes and gigabytes, with no warning. The
-  alternative is a limit on work, past which a search fails.
-- **Does a rule that's never met "always overlap" another?** We say yes, since there are no two
-  groups to show. So a rule that has lost too many members passes an overlap check. The alternative
-  is a third answer that says so.
+None.
 
 ## Rules that must always hold
 1. A group is enough exactly when the rule, as I wrote it, says so. Nesting, substituting and fixing
@@ -26,9 +15,25 @@
    sufficient group contains one.
 6. If I'm told that a rule survives n losses, it survives any n, and some n + 1 stop it.
 7. No list that I'm given has a name or a group twice, and each group is sorted, so I can count
-   them and compare them with `==`.
+   them and compare them with `==`. So are an outage's domains, and its single members.
+8. If I'm told that a rule survives an allowance, no allowed outage stops it. Otherwise I'm shown an
+   allowed outage that does, with the fewest domains and single members, counted together.
+9. If I'm told that two rules still overlap, then after any allowed outage, any two sufficient groups
+   share a member who wasn't hit. Otherwise I'm shown an allowed outage and two sufficient groups
+   whose shared members it all hit. Neither group has a member to spare, and nor has the outage a
+   domain or a member.
+10. If I'm told n more, the rule survives any n more, and some n + 1 more stop it.
+11. With nothing allowed, the count of single members agrees with `losses_survived`, and the overlap
+    verdict with `overlap`.
+12. A mistyped kind never passes as safe.
 
 ## Other rules that a user would notice
+- A smallest sufficient group is one with nobody to spare, so they can differ in size.
+- A tie isn't a majority.
+- A member who is listed twice in a rule has two seats.
+- There's no limit on members or on work.
+- A rule that's never met overlaps every rule, whatever outages are allowed. The empty outage stops
+  it.
 - A vote that needs more weight or rules than it has, however many more, isn't an error. It is
   never met.
 - A negative weight, count or threshold is the caller's mistake, and panics.
@@ -38,5 +43,12 @@
   name that was given.
 - Substituting or fixing a name that the rule doesn't mention changes nothing. That includes a member
   who has already been fixed.
-- Where several groups are equally good as an answer, the same rules always give the same one, but
-  which one isn't promised.
+- Where several groups or outages are equally good as an answer, the same question always gets the
+  same one, but which one isn't promised.
+- Domains may be empty, nest or cross, even within a kind, and a member may be in none. A domain is
+  never confused with a member of the same name. Repeated members, and names that a rule doesn't
+  mention, make no difference.
+- What an allowance leaves out is zero, and a count may exceed what exists.
+- These are the caller's mistakes, and panic: a negative count in an allowance, two domains with one
+  name (even of different kinds), a kind given twice in an allowance, and asking about or allowing a
+  kind that no domain has (even with a count of 0, or of a rule that's already settled).
