@@ -1,4 +1,4 @@
-// Writing a rule out for a person to read.
+// Writing rules and answers out for a person to read.
 part of quorum
 
 // A rule prints as `2 of (ann, bob, cy)`, with a weight other than 1 as in `3 * chair`. Names
@@ -31,3 +31,14 @@ fn write_rule(rule: Rule, edit out: Text) {
     }
   }
 }
+
+Overlap is Shown {
+  fn text(self) -> Text {
+    match self {
+      :always => "always overlap"
+      :separate(first, second) => "{group_text(first)} and {group_text(second)} share nobody"
+    }
+  }
+}
+
+fn group_text(group: [Text]) -> Text { "({group.join(", ")})" }

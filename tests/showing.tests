@@ -15,3 +15,10 @@ test "weights are printed unless they're 1" {
 
   expect "{rule}" == "4 of (3 * chair, 2 * (2 of (a, b)), c)"
 }
+
+test "an overlap prints with the groups that share nobody" {
+  pair = all_of(members(["a", "b"]))
+  expect "{pair.overlap(pair)}" == "always overlap"
+  expect "{pair.overlap(member("c"))}" == "(a, b) and (c) share nobody"
+  expect "{pair.overlap(:always_met)}" == "(a, b) and () share nobody"
+}
