@@ -1,0 +1,57 @@
+// Members who fail together, and how much may fail at once.
+part of quorum
+
+// Members who can all fail at once, such as the servers of a site. `kind` is any word of yours,
+// such as "site". Repeated members, and names that a rule doesn't mention, make no difference.
+pub data Domain { name: Text, kind: Text, members: List<Text> }
+
+// Domains may be empty, nest or cross, even within a kind, and a member may be in none.
+pub type Layout { pub readonly domains: List<Domain> }
+  claim have_own_names(@domains)
+
+// Panics if two domains have one name, even if their kinds differ.
+pub fn Layout.new(take domains: List<Domain> = []) -> Layout {
+  claim result.domains == old domains
+
+  if first_repeat(domains.map(domain => domain.name)) is some(name) {
+    panic("two domains are named {name}")
+  }
+
+  Layout { domains }
+}
+
+pub type Count = Int where it >= 0
+
+// At most how many domains of each kind an outage has, and how many single members besides.
+pub type Allowance { pub readonly domains: List<(Text, Count)>, pub readonly members: Count }
+
+// Takes a count for each kind, as in `Allowance([("site", 1)], members: 2)`. What's left out is
+// zero, and a count may exceed what exists. Panics if a kind is given twice.
+pub fn Allowance.new(take domains: List<(Text, Count)> = [], members: Count = 0) -> Allowance {
+  claim result.domains == old domains and result.members == members
+
+  if first_repeat(domains.map(((kind, _)) => kind)) is some(kind) {
+    panic("the kind {kind} is given twice")
+  }
+
+  Allowance { domains, members }
+}
+
+fn first_repeat(names: [Text]) -> Text? {
+  claim (result is none) == has_no_repeats(names)
+
+  var seen = Set<Text>()
+  for at, name in names {
+    invariant every other: Text { seen.has(other) == names[..at].has(other) }
+    invariant has_no_repeats(names[..at])
+
+    if seen.has(name) { return name }
+    seen.add(name)
+  }
+
+  none
+}
+
+pub spec fn have_own_names(domains: [Domain]) -> Bool {
+  domains.all_distinct(domain => domain.name)
+}

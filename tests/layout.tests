@@ -1,0 +1,42 @@
+// Building layouts and allowances, and the mistakes that a caller can make with them.
+import quorum { Allowance, Domain, Layout }
+import sim
+import tasks
+
+fn panics(action: concurrent fn()) -> Bool {
+  sim.allow_panics(1)
+  tasks.isolated(() => action()) catch stop {
+    expect stop.reason is :panic
+    return true
+  }
+
+  false
+}
+
+fn site(name: Str) -> Domain { Domain { name, kind: "site", members: ["a"] } }
+
+test "layouts and allowances are plain values" {
+  expect Layout([site("east")]) == Layout([site("east")]) and Layout([site("east")]) != Layout()
+  expect Layout([site("west"), site("east")]).domains == [site("west"), site("east")]
+  expect Allowance() == Allowance([], members: 0) and Allowance() != Allowance(members: 1)
+  expect Allowance([("site", 2)]).domains == [("site", 2)]
+}
+
+test "two domains with one name panic, whatever their kinds" {
+  name = each("east", "East", "a")
+  last = Domain { name, kind: each("site", "rack"), members: [] }
+  expect panics(() => { _ = Layout([site("east"), site("west"), last]) }) == (name == "east")
+}
+
+test "a kind given twice panics, whatever its counts" {
+  kind = each("site", "feed")
+  count = each(0, 1, 2)
+  expect panics(() => { _ = Allowance([("site", 1), ("rack", 1), (kind, count)]) })
+    == (kind == "site")
+}
+
+test "a negative count in an allowance panics" {
+  count = each(Int.min_value(), -1, 0, Int.max_value())
+  expect panics(() => { _ = Allowance(members: count) }) == (count < 0)
+  expect panics(() => { _ = Allowance([("site", count)]) }) == (count < 0)
+}
