@@ -37,6 +37,40 @@ pub fn Allowance.new(take domains: List<(Text, Count)> = [], members: Count = 0)
   Allowance { domains, members }
 }
 
+// Returns how many domains of this kind are allowed.
+pub fn Allowance.count_for(self, kind: Text) -> Count {
+  @domains.first_where(((own, _)) => own == kind)?.1 else 0
+}
+
+fn Allowance.with_count(self, kind: Text, count: Count) -> Allowance {
+  var domains = copy @domains
+  if domains.find_where(((own, _)) => own == kind) is some(at) {
+    domains[at].1 = count
+  } else {
+    domains.push((kind, count))
+  }
+
+  Allowance { domains, members: @members }
+}
+
+// A mistyped kind would allow nothing, and so pass as safe.
+fn Layout.check_kinds(self, allowance: Allowance) {
+  for (kind, _) in allowance.domains {
+    if not @domains.any(domain => domain.kind == kind) { unknown_kind(kind) }
+  }
+}
+
+fn unknown_kind(kind: Text) -> never { panic("no domain is of the kind {kind}") }
+
+// The names of some domains, and some single members. It hits those members, and everyone in those
+// domains. In an answer, each list is sorted, with no name twice.
+pub data Outage { domains: List<Text> = [], members: List<Text> = [] }
+
+fn Layout.hits(self, outage: Outage, name: Text) -> Bool {
+  outage.members.has(name)
+    or @domains.any(domain => outage.domains.has(domain.name) and domain.members.has(name))
+}
+
 fn first_repeat(names: [Text]) -> Text? {
   claim (result is none) == has_no_repeats(names)
 

@@ -25,6 +25,17 @@ fn joint_search_order(rule: Rule, other: Rule) -> List<Text> {
   names.into_list()
 }
 
+// Lists domains as their first members come in the order, with larger ones before those inside
+// them.
+fn domain_order(domains: [Domain], order: [Text]) -> List<Domain> {
+  domains.sorted_by(
+    domain => (
+      order.find_where(name => domain.members.has(name)) else order.size,
+      -order.count(name => domain.members.has(name)),
+    )
+  )
+}
+
 fn collect_heaviest_first(rule: Rule, edit names: Set<Text>) {
   claim every name: Text {
     names.has(name) == ((old names).has(name) or mentions(rule, name))

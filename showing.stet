@@ -41,4 +41,28 @@ Overlap is Shown {
   }
 }
 
+// An outage prints as `domains (east, west) and member ann`.
+Outage is Shown {
+  fn text(self) -> Text {
+    if @domains.is_empty() and @members.is_empty() { return "nothing" }
+    if @members.is_empty() { return names_text("domain", @domains) }
+    if @domains.is_empty() { return names_text("member", @members) }
+    "{names_text("domain", @domains)} and {names_text("member", @members)}"
+  }
+}
+
+OutageOverlap is Shown {
+  fn text(self) -> Text {
+    match self {
+      :always => "still overlap"
+      :separate(outage, first, second) =>
+        "{group_text(first)} and {group_text(second)} share nobody unhit after losing {outage}"
+    }
+  }
+}
+
+fn names_text(noun: Str, names: [Text]) -> Text {
+  if names is [name] { "{noun} {name}" } else { "{noun}s {group_text(names)}" }
+}
+
 fn group_text(group: [Text]) -> Text { "({group.join(", ")})" }

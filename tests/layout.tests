@@ -1,5 +1,5 @@
 // Building layouts and allowances, and the mistakes that a caller can make with them.
-import quorum { Allowance, Domain, Layout }
+import quorum { Allowance, Domain, Layout, Rule, member }
 import sim
 import tasks
 
@@ -39,4 +39,12 @@ test "a negative count in an allowance panics" {
   count = each(Int.min_value(), -1, 0, Int.max_value())
   expect panics(() => { _ = Allowance(members: count) }) == (count < 0)
   expect panics(() => { _ = Allowance([("site", count)]) }) == (count < 0)
+}
+
+test "allowing a kind that no domain has panics, even if it couldn't matter" {
+  kind = each("site", "sites", "east")
+  layout = Layout([site("east")])
+  allowance = Allowance([(kind, each(0, 1))])
+  rule = each(member("a"), Rule.always_met, Rule.never_met)
+  expect panics(() => { _ = rule.overlap_despite(rule, layout, allowance) }) == (kind != "site")
 }

@@ -1,4 +1,4 @@
-import quorum { Seat, all_of, any_of, majority, member, members }
+import quorum { Allowance, Layout, Outage, Seat, all_of, any_of, majority, member, members }
 
 test "a rule prints with what each vote needs" {
   rule = any_of([member("chair"), majority(members(["a", "b", "c"]))])
@@ -21,4 +21,19 @@ test "an overlap prints with the groups that share nobody" {
   expect "{pair.overlap(pair)}" == "always overlap"
   expect "{pair.overlap(member("c"))}" == "(a, b) and (c) share nobody"
   expect "{pair.overlap(:always_met)}" == "(a, b) and () share nobody"
+}
+
+test "an outage prints its domains apart from its members" {
+  expect "{Outage {}}" == "nothing"
+  expect "{Outage { domains: ["east", "west"] }}" == "domains (east, west)"
+  expect "{Outage { members: ["a", "b"] }}" == "members (a, b)"
+  expect "{Outage { domains: ["ann"], members: ["ann"] }}" == "domain ann and member ann"
+}
+
+test "an overlap despite outages prints with the outage that parts the groups" {
+  first = all_of(members(["a", "b"]))
+  second = all_of(members(["b", "c"]))
+  expect "{first.overlap_despite(second, Layout(), Allowance())}" == "still overlap"
+  expect "{first.overlap_despite(second, Layout(), Allowance(members: 1))}"
+    == "(a, b) and (b, c) share nobody unhit after losing member b"
 }

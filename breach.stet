@@ -1,0 +1,125 @@
+// The search for an outage that does harm.
+//
+// It looks for a group that meets one rule, the premise, while those of it who aren't hit fail to
+// meet another, the goal. Like the search for a counterexample, it fixes one member at a time and
+// remembers what it has cleared. Before it fixes a member, it decides which of their domains fail.
+part of quorum
+
+type Breach { outage: Outage = Outage {}, group: List<Text> = [] }
+
+// What an outage may still have. `total` limits its domains and single members, counted together.
+type Budget { allowance: Allowance, total: Count = Int.max_value() }
+
+fn Budget.affords(self, domain: Domain) -> Bool {
+  @total > 0 and @allowance.count_for(domain.kind) > 0
+}
+
+fn Budget.affords_a_member(self) -> Bool { @total > 0 and @allowance.members > 0 }
+
+fn Budget.after(self, domain: Domain) -> Budget {
+  proved require @affords(domain)
+
+  allowance = @allowance.with_count(domain.kind, @allowance.count_for(domain.kind) - 1)
+  Budget { allowance, total: @total - 1 }
+}
+
+fn Budget.after_a_member(self) -> Budget {
+  proved require @affords_a_member()
+
+  Budget {
+    allowance: Allowance { ..@allowance, members: @allowance.members - 1 },
+    total: @total - 1,
+  }
+}
+
+// What's left to search. The domains before `at` have been decided.
+type Stage { premise: Rule, goal: Rule, at: Size = 0, budget: Budget }
+
+type BreachSearch { order: List<Text>, domains: List<Domain>, cleared: Set<Stage> = Set() }
+
+// Returns an outage within the budget, and a group that meets `premise` while those of it who
+// aren't hit don't meet `goal`, if there are any such.
+fn find_breach(premise: Rule, goal: Rule, layout: Layout, budget: Budget) -> Breach? {
+  order = joint_search_order(premise, goal)
+  var search = BreachSearch { order, domains: domain_order(layout.domains, order) }
+  breach = try search.find(Stage { premise, goal, budget })
+  outage = Outage {
+    domains: breach.outage.domains.sorted(),
+    members: breach.outage.members.sorted(),
+  }
+
+  Breach { outage, group: breach.group }
+}
+
+// allow(deep-input): Each call fixes a member or decides a domain, so their number limits the depth.
+fn BreachSearch.find(edit self, stage: Stage) -> Breach? {
+  Stage { premise, goal, at, budget } = stage
+  if premise is :never_met or goal is :always_met { return none }
+  if premise is :always_met { return Breach {} }
+
+  // The group may as well have those who only help the premise, and not those who only help the
+  // goal.
+  in_premise = premise.member_set()
+  in_goal = goal.member_set()
+  helpers = in_premise.difference(in_goal).into_list()
+  if not helpers.is_empty() {
+    breach = try @find(Stage { ..stage, premise: premise.with_present(helpers) })
+    return Breach { ..breach, group: breach.group + helpers }
+  }
+
+  spoilers = in_goal.difference(in_premise).into_list()
+  if not spoilers.is_empty() {
+    return @find(Stage { ..stage, goal: goal.with_absent(spoilers) })
+  }
+
+  if @cleared.has(stage) { return none }
+
+  name = next_member(premise, @order)
+  is_exposed = @domains[at..].any(domain => budget.affords(domain) and domain.members.has(name))
+  found = if is_exposed { @find_by_domain(stage) } else { @find_by_member(stage, name) }
+  if found is none { @cleared.put(stage) }
+  found
+}
+
+// Tries the outages that have the next domain, and those that don't.
+fn BreachSearch.find_by_domain(edit self, stage: Stage) -> Breach? {
+  Stage { premise, goal, at, budget } = stage
+  domain = @domains[at]
+  if budget.affords(domain) {
+    rest = goal.with_absent(domain.members)
+    if @find(Stage { premise, goal: rest, at: at + 1, budget: budget.after(domain) })
+        is some(breach) {
+      outage = Outage { ..breach.outage, domains: breach.outage.domains + [domain.name] }
+      return Breach { ..breach, outage }
+    }
+  }
+
+  @find(Stage { ..stage, at: at + 1 })
+}
+
+// Tries a member who is in no domain that can still fail. They're in the group and hit, or in it
+// and not hit, or not in it.
+fn BreachSearch.find_by_member(edit self, stage: Stage, name: Text) -> Breach? {
+  Stage { premise, goal, at, budget } = stage
+  (premise_with, premise_without) = premise.split(name)
+  (goal_with, goal_without) = goal.split(name)
+  if budget.affords_a_member() {
+    if_hit = Stage {
+      premise: premise_with,
+      goal: goal_without,
+      at,
+      budget: budget.after_a_member(),
+    }
+
+    if @find(if_hit) is some(breach) {
+      outage = Outage { ..breach.outage, members: breach.outage.members + [name] }
+      return Breach { outage, group: breach.group + [name] }
+    }
+  }
+
+  if @find(Stage { premise: premise_with, goal: goal_with, at, budget }) is some(breach) {
+    return Breach { ..breach, group: breach.group + [name] }
+  }
+
+  @find(Stage { premise: premise_without, goal: goal_without, at, budget })
+}
