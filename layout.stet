@@ -66,6 +66,9 @@ fn unknown_kind(kind: Text) -> never { panic("no domain is of the kind {kind}") 
 // domains. In an answer, each list is sorted, with no name twice.
 pub data Outage { domains: List<Text> = [], members: List<Text> = [] }
 
+// Counts its domains and single members together.
+pub fn Outage.size(self) -> Int { @domains.size + @members.size }
+
 fn Layout.hits(self, outage: Outage, name: Text) -> Bool {
   outage.members.has(name)
     or @domains.any(domain => outage.domains.has(domain.name) and domain.members.has(name))

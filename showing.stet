@@ -51,6 +51,15 @@ Outage is Shown {
   }
 }
 
+Survival is Shown {
+  fn text(self) -> Text {
+    match self {
+      :survives => "survives"
+      :stopped(outage) => "stopped by losing {outage}"
+    }
+  }
+}
+
 OutageOverlap is Shown {
   fn text(self) -> Text {
     match self {

@@ -46,5 +46,6 @@ test "allowing a kind that no domain has panics, even if it couldn't matter" {
   layout = Layout([site("east")])
   allowance = Allowance([(kind, each(0, 1))])
   rule = each(member("a"), Rule.always_met, Rule.never_met)
+  expect panics(() => { _ = rule.survival(layout, allowance) }) == (kind != "site")
   expect panics(() => { _ = rule.overlap_despite(rule, layout, allowance) }) == (kind != "site")
 }

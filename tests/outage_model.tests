@@ -63,6 +63,12 @@ pub fn Setting.allowed_failures(self) -> List<Failure> {
   failures
 }
 
+// The allowed failures after which those who weren't hit aren't enough.
+pub fn Setting.fatal_failures(self, plan: Plan) -> List<Failure> {
+  is_enough = List.filled_by(everyone + 1, group => plan.accepts(group))
+  @allowed_failures().filter(failure => not is_enough[everyone - @hit(failure)])
+}
+
 // Reads an outage from an answer, and checks that it's allowed and listed as promised.
 pub fn Setting.read(self, outage: Outage) -> Failure {
   for names in [outage.domains, outage.members] { expect names == Set.of(names).keys().sorted() }

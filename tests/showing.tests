@@ -37,3 +37,9 @@ test "an overlap despite outages prints with the outage that parts the groups" {
   expect "{first.overlap_despite(second, Layout(), Allowance(members: 1))}"
     == "(a, b) and (b, c) share nobody unhit after losing member b"
 }
+
+test "a rule's survival prints with the outage that stops it" {
+  expect "{member("a").survival(Layout(), Allowance())}" == "survives"
+  expect "{member("a").survival(Layout(), Allowance(members: 1))}" == "stopped by losing member a"
+  expect "{any_of([]).survival(Layout(), Allowance())}" == "stopped by losing nothing"
+}
