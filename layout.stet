@@ -55,12 +55,12 @@ fn Allowance.with_count(self, kind: Text, count: Count) -> Allowance {
 
 // A mistyped kind would allow nothing, and so pass as safe.
 fn Layout.check_kinds(self, allowance: Allowance) {
-  for (kind, _) in allowance.domains {
-    if not @domains.any(domain => domain.kind == kind) { unknown_kind(kind) }
-  }
+  for (kind, _) in allowance.domains { @check_kind(kind) }
 }
 
-fn unknown_kind(kind: Text) -> never { panic("no domain is of the kind {kind}") }
+fn Layout.check_kind(self, kind: Text) {
+  if not @domains.any(domain => domain.kind == kind) { panic("no domain is of the kind {kind}") }
+}
 
 // The names of some domains, and some single members. It hits those members, and everyone in those
 // domains. In an answer, each list is sorted, with no name twice.

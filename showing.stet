@@ -60,6 +60,16 @@ Survival is Shown {
   }
 }
 
+Margin is Shown {
+  fn text(self) -> Text {
+    match self {
+      :already_stopped => "the allowance can already stop it"
+      :up_to(count) => "can lose {count} more"
+      :unlimited => "can lose any number more"
+    }
+  }
+}
+
 OutageOverlap is Shown {
   fn text(self) -> Text {
     match self {

@@ -47,5 +47,17 @@ test "allowing a kind that no domain has panics, even if it couldn't matter" {
   allowance = Allowance([(kind, each(0, 1))])
   rule = each(member("a"), Rule.always_met, Rule.never_met)
   expect panics(() => { _ = rule.survival(layout, allowance) }) == (kind != "site")
+  expect panics(() => { _ = rule.more_members_survived(layout, allowance) }) == (kind != "site")
+  expect panics(() => { _ = rule.more_domains_survived(layout, allowance, "site") })
+    == (kind != "site")
   expect panics(() => { _ = rule.overlap_despite(rule, layout, allowance) }) == (kind != "site")
+}
+
+test "asking about a kind that no domain has panics, even if it couldn't matter" {
+  kind = each("site", "sites", "east")
+  layout = Layout([site("east")])
+  allowance = Allowance(members: each(0, 1))
+  rule = each(member("a"), Rule.always_met, Rule.never_met)
+  expect panics(() => { _ = rule.more_domains_survived(layout, allowance, kind) })
+    == (kind != "site")
 }

@@ -43,3 +43,11 @@ test "a rule's survival prints with the outage that stops it" {
   expect "{member("a").survival(Layout(), Allowance(members: 1))}" == "stopped by losing member a"
   expect "{any_of([]).survival(Layout(), Allowance())}" == "stopped by losing nothing"
 }
+
+test "a margin prints with how many more can be lost" {
+  rule = majority(members(["a", "b", "c"]))
+  expect "{rule.more_members_survived(Layout(), Allowance())}" == "can lose 1 more"
+  expect "{all_of([]).more_members_survived(Layout(), Allowance())}" == "can lose any number more"
+  expect "{rule.more_members_survived(Layout(), Allowance(members: 2))}"
+    == "the allowance can already stop it"
+}
