@@ -10,24 +10,13 @@ type Breach { outage: Outage = Outage {}, group: List<Text> = [] }
 // What an outage may still have. `total` limits its domains and single members, counted together.
 type Budget { allowance: Allowance, total: Count = Int.max_value() }
 
-fn Budget.affords(self, domain: Domain) -> Bool {
-  @total > 0 and @allowance.count_for(domain.kind) > 0
-}
+fn Budget.affords(self, counted: Counted) -> Bool { @total > 0 and @allowance.count(counted) > 0 }
 
-fn Budget.affords_a_member(self) -> Bool { @total > 0 and @allowance.members > 0 }
-
-fn Budget.after(self, domain: Domain) -> Budget {
-  proved require @affords(domain)
-
-  allowance = @allowance.with_count(domain.kind, @allowance.count_for(domain.kind) - 1)
-  Budget { allowance, total: @total - 1 }
-}
-
-fn Budget.after_a_member(self) -> Budget {
-  proved require @affords_a_member()
+fn Budget.after(self, counted: Counted) -> Budget {
+  proved require @affords(counted)
 
   Budget {
-    allowance: Allowance { ..@allowance, members: @allowance.members - 1 },
+    allowance: @allowance.with_count(counted, @allowance.count(counted) - 1),
     total: @total - 1,
   }
 }
@@ -75,7 +64,8 @@ fn BreachSearch.find(edit self, stage: Stage) -> Breach? {
   if @cleared.has(stage) { return none }
 
   name = next_member(premise, @order)
-  is_exposed = @domains[at..].any(domain => budget.affords(domain) and domain.members.has(name))
+  is_exposed =
+    @domains[at..].any(domain => budget.affords(:domains(domain.kind)) and domain.members.has(name))
   found = if is_exposed { @find_by_domain(stage) } else { @find_by_member(stage, name) }
   if found is none { @cleared.put(stage) }
   found
@@ -85,9 +75,9 @@ fn BreachSearch.find(edit self, stage: Stage) -> Breach? {
 fn BreachSearch.find_by_domain(edit self, stage: Stage) -> Breach? {
   Stage { premise, goal, at, budget } = stage
   domain = @domains[at]
-  if budget.affords(domain) {
+  if budget.affords(:domains(domain.kind)) {
     rest = goal.with_absent(domain.members)
-    if @find(Stage { premise, goal: rest, at: at + 1, budget: budget.after(domain) })
+    if @find(Stage { premise, goal: rest, at: at + 1, budget: budget.after(:domains(domain.kind)) })
         is some(breach) {
       outage = Outage { ..breach.outage, domains: breach.outage.domains + [domain.name] }
       return Breach { ..breach, outage }
@@ -103,13 +93,8 @@ fn BreachSearch.find_by_member(edit self, stage: Stage, name: Text) -> Breach? {
   Stage { premise, goal, at, budget } = stage
   (premise_with, premise_without) = premise.split(name)
   (goal_with, goal_without) = goal.split(name)
-  if budget.affords_a_member() {
-    if_hit = Stage {
-      premise: premise_with,
-      goal: goal_without,
-      at,
-      budget: budget.after_a_member(),
-    }
+  if budget.affords(:members) {
+    if_hit = Stage { premise: premise_with, goal: goal_without, at, budget: budget.after(:members) }
 
     if @find(if_hit) is some(breach) {
       outage = Outage { ..breach.outage, members: breach.outage.members + [name] }

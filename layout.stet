@@ -42,7 +42,18 @@ pub fn Allowance.count_for(self, kind: Text) -> Count {
   @domains.first_where(((own, _)) => own == kind)?.1 else 0
 }
 
-fn Allowance.with_count(self, kind: Text, count: Count) -> Allowance {
+// One of an allowance's counts.
+type Counted = domains(Text) | members
+
+fn Allowance.count(self, counted: Counted) -> Count {
+  match counted {
+    :domains(kind) => @count_for(kind)
+    :members => @members
+  }
+}
+
+fn Allowance.with_count(self, counted: Counted, count: Count) -> Allowance {
+  :domains(kind) = counted else return Allowance { ..self, members: count }
   var domains = copy @domains
   if domains.find_where(((own, _)) => own == kind) is some(at) {
     domains[at].1 = count

@@ -25,36 +25,19 @@ pub fn Rule.more_members_survived(self, layout: Layout, allowance: Allowance) ->
   @margin(layout, allowance, :members)
 }
 
-// One of an allowance's counts.
-type Counted = domains(Text) | members
-
 fn Rule.margin(self, layout: Layout, allowance: Allowance, counted: Counted) -> Margin {
   if @find_stoppage(layout, Budget { allowance }) is not none { return :already_stopped }
-  any_number = budget_with(allowance, counted, Int.max_value())
+  any_number = Budget { allowance: allowance.with_count(counted, Int.max_value()) }
   worst = @find_stoppage(layout, any_number) else return :unlimited
 
-  allowed = match counted {
-    :domains(kind) => allowance.count_for(kind)
-    :members => allowance.members
-  }
-
   // The rule survives if the count is `safe`, and not if it's `fatal`.
+  allowed = allowance.count(counted)
   var safe: Count = allowed, fatal = worst.size()
   while fatal - safe > 1 {
     count = (safe + fatal) / 2
-    if @find_stoppage(layout, budget_with(allowance, counted, count)) is none {
-      safe = count
-    } else {
-      fatal = count
-    }
+    budget = Budget { allowance: allowance.with_count(counted, count) }
+    if @find_stoppage(layout, budget) is none { safe = count } else { fatal = count }
   }
 
   :up_to(safe - allowed)
-}
-
-fn budget_with(allowance: Allowance, counted: Counted, count: Count) -> Budget {
-  match counted {
-    :domains(kind) => Budget { allowance: allowance.with_count(kind, count) }
-    :members => Budget { allowance: Allowance { ..allowance, members: count } }
-  }
 }
