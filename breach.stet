@@ -21,6 +21,11 @@ fn Budget.after(self, counted: Counted) -> Budget {
   }
 }
 
+// Whether a member is in one of these domains that can still fail.
+fn is_exposed(name: Text, domains: [Domain], budget: Budget) -> Bool {
+  domains.any(domain => domain.members.has(name) and budget.affords(:domains(domain.kind)))
+}
+
 // What's left to search. The domains before `at` have been decided.
 type Stage { premise: Rule, goal: Rule, at: Size = 0, budget: Budget }
 
@@ -52,21 +57,25 @@ fn BreachSearch.find(edit self, stage: Stage) -> Breach? {
   in_goal = goal.member_set()
   helpers = in_premise.difference(in_goal).into_list()
   if not helpers.is_empty() {
-    breach = try @find(Stage { ..stage, premise: premise.with_present(helpers) })
+    breach = try @find(Stage { ..copy stage, premise: premise.with_present(helpers) })
     return Breach { ..breach, group: breach.group + helpers }
   }
 
   spoilers = in_goal.difference(in_premise).into_list()
   if not spoilers.is_empty() {
-    return @find(Stage { ..stage, goal: goal.with_absent(spoilers) })
+    return @find(Stage { ..copy stage, goal: goal.with_absent(spoilers) })
   }
 
   if @cleared.has(stage) { return none }
+  if plainly_implies(premise, goal.fortified(@domains[at..], budget)) { return none }
 
   name = next_member(premise, @order)
-  is_exposed =
-    @domains[at..].any(domain => budget.affords(:domains(domain.kind)) and domain.members.has(name))
-  found = if is_exposed { @find_by_domain(stage) } else { @find_by_member(stage, name) }
+  found = if is_exposed(name, @domains[at..], budget) {
+    @find_by_domain(stage)
+  } else {
+    @find_by_member(stage, name)
+  }
+
   if found is none { @cleared.put(stage) }
   found
 }

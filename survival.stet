@@ -15,7 +15,7 @@ pub fn Rule.survival(self, layout: Layout, allowance: Allowance) -> Survival {
   var low = 0
   while low < best.size() {
     total = (low + best.size()) / 2
-    match @find_stoppage(layout, Budget { allowance, total }) {
+    match @find_stoppage(layout, Budget { allowance: copy allowance, total }) {
       some(smaller) => best = smaller
       none => low = total + 1
     }

@@ -1,0 +1,101 @@
+// Questions with far too many outages to try, whose answers are known from their shape.
+import quorum { Allowance, Domain, Layout, Rule, Seat, at_least, members, weighted_at_least }
+import random
+
+fn numbered(count: Size) -> List<Text> { List.filled_by(count, at => "node{at}") }
+
+// Puts each run of `size` names in a domain.
+fn runs(kind: Str, names: [Text], size: Size) -> List<Domain> {
+  List.filled_by(names.size / size, at => Domain {
+    name: "{kind}{at}",
+    kind,
+    members: names[at * size..(at + 1) * size],
+  })
+}
+
+test "67 of 100 survive and overlap with 33 members hit, but not with 34" {
+  rule = at_least(67, members(numbered(100)))
+  expect rule.survival(Layout(), Allowance(members: 33)) == :survives
+  expect rule.overlap_despite(rule, Layout(), Allowance(members: 33)) == :always
+
+  expect rule.survival(Layout(), Allowance(members: 34)) is :stopped(outage)
+    and outage.domains.is_empty()
+    and outage.members.size == 34
+    and rule.with_absent(outage.members) == :never_met
+
+  expect rule.overlap_despite(rule, Layout(), Allowance(members: 34))
+      is :separate(hit, first, second)
+    and hit.domains.is_empty()
+    and hit.members.size == 34
+    and [first, second].all(group => group.size == 67 and rule.accepts(group))
+    and first.filter(name => second.has(name)) == hit.members
+}
+
+fn site_rack_and(singles: Size) -> Allowance {
+  Allowance([("site", 1), ("rack", 1)], members: singles)
+}
+
+test "31 of 45 servers, in five sites of three racks of three" {
+  servers = numbered(45)
+  rule = at_least(31, members(servers))
+  layout = Layout(runs("site", servers, 9) + runs("rack", servers, 3))
+  expect rule.survival(layout, site_rack_and(2)) == :survives
+  expect rule.more_members_survived(layout, site_rack_and(2)) == :up_to(0)
+  expect rule.overlap_despite(rule, layout, site_rack_and(4)) == :always
+  expect rule.overlap_despite(rule, layout, site_rack_and(5)) is :separate(outage, _, _)
+    and outage.domains.size == 2
+    and outage.members.size == 5
+  expect rule.more_domains_survived(layout, Allowance(), "rack") == :up_to(4)
+  expect rule.more_domains_survived(layout, Allowance(), "site") == :up_to(1)
+}
+
+test "a count of servers is checked against 33 racks, however it lists them" (seed: u64) {
+  var rng = random.new(seed)
+  var servers = numbered(99)
+  layout = Layout(runs("rack", servers, 3))
+  rng.shuffle(edit servers)
+  needed = rng.between(60, 75)
+  rule = at_least(needed, members(servers))
+
+  singles = rng.below(10)
+  expect rule.more_domains_survived(layout, Allowance(members: singles), "rack")
+    == :up_to((99 - needed - singles) / 3)
+
+  // Two groups share at least this many, and the racks are drawn near the number that hits as many.
+  shared = 2 * needed - 99
+  racks = (shared - singles) / 3 + rng.below(2)
+  answer = rule.overlap_despite(rule, layout, Allowance([("rack", racks)], members: singles))
+  expect (answer is :always) == (3 * racks + singles < shared)
+}
+
+fn draw_stakes(edit rng: random.Rng, rules: [Rule]) -> List<Seat> {
+  rules.map(rule => Seat { weight: 1 + rng.below(1_000_000_000), rule })
+}
+
+// How many of the heaviest weights add up to no more than `spare`.
+fn heaviest_within(weights: [Int], spare: Int) -> Int {
+  var left = spare
+  for at, weight in weights.sorted().reversed() {
+    left -= weight
+    if left < 0 { return at }
+  }
+
+  weights.size
+}
+
+test "a vote by stake can lose its heaviest parties until they outweigh what it can spare" (
+  seed: u64,
+) {
+  var rng = random.new(seed)
+  holders = numbered(90)
+  seats = draw_stakes(edit rng, members(holders))
+  spare = seats.sum(seat => seat.weight) * rng.between(25, 49) / 100
+  rule = weighted_at_least(seats.sum(seat => seat.weight) - spare, seats)
+
+  layout = Layout(runs("party", holders, 3))
+  parties = seats.chunks(3).map(party => party.sum(seat => seat.weight))
+  survived = heaviest_within(parties, spare)
+  expect rule.more_domains_survived(layout, Allowance(), "party") == :up_to(survived)
+  expect rule.survival(layout, Allowance([("party", 30)], members: 90)) is :stopped(outage)
+    and outage.size() == survived + 1
+}
