@@ -21,9 +21,11 @@ fn Budget.after(self, counted: Counted) -> Budget {
   }
 }
 
-// Whether a member is in one of these domains that can still fail.
-fn is_exposed(name: Text, domains: [Domain], budget: Budget) -> Bool {
-  domains.any(domain => domain.members.has(name) and budget.affords(:domains(domain.kind)))
+// Whether any of these members is in one of these domains that can still fail.
+fn is_exposed(names: [Text], domains: [Domain], budget: Budget) -> Bool {
+  domains.any(
+    domain => budget.affords(:domains(domain.kind)) and domain.members.any(name => names.has(name))
+  )
 }
 
 // What's left to search. The domains before `at` have been decided.
@@ -70,8 +72,10 @@ fn BreachSearch.find(edit self, stage: Stage) -> Breach? {
   if plainly_implies(premise, goal.fortified(@domains[at..], budget)) { return none }
 
   name = next_member(premise, @order)
-  found = if is_exposed(name, @domains[at..], budget) {
+  found = if is_exposed([name], @domains[at..], budget) {
     @find_by_domain(stage)
+  } else if needs_everyone(premise) and not is_exposed(goal.members(), @domains[at..], budget) {
+    find_by_losses(stage)
   } else {
     @find_by_member(stage, name)
   }
@@ -116,4 +120,17 @@ fn BreachSearch.find_by_member(edit self, stage: Stage, name: Text) -> Breach? {
   }
 
   @find(Stage { premise: premise_without, goal: goal_without, at, budget })
+}
+
+// If the group has everyone and no domain can hit them, this is just a question of losses.
+fn find_by_losses(stage: Stage) -> Breach? {
+  lost = try stage.goal.shortest_blocking_group()
+  if lost.size > min(stage.budget.total, stage.budget.allowance.members) { return none }
+  Breach { outage: Outage { members: lost }, group: stage.premise.members() }
+}
+
+// If this returns true, a group has to have all of the rule's members to meet it.
+fn needs_everyone(rule: Rule) -> Bool {
+  :vote(vote) = rule else return true
+  vote.is_all() and vote.seats.all(seat => needs_everyone(seat.rule))
 }

@@ -13,7 +13,7 @@ fn Rule.fortified(self, domains: [Domain], budget: Budget) -> Rule {
   vote = match self {
     :always_met | :never_met => return self
     :member(name) => {
-      can_be_hit = budget.affords(:members) or is_exposed(name, domains, budget)
+      can_be_hit = budget.affords(:members) or is_exposed([name], domains, budget)
       return if can_be_hit { :never_met } else { self }
     }
     :vote(own) => own

@@ -1,5 +1,7 @@
 // Questions with far too many outages to try, whose answers are known from their shape.
-import quorum { Allowance, Domain, Layout, Rule, Seat, at_least, members, weighted_at_least }
+import quorum {
+  Allowance, Domain, Layout, Rule, Seat, at_least, majority, members, weighted_at_least,
+}
 import random
 
 fn numbered(count: Size) -> List<Text> { List.filled_by(count, at => "node{at}") }
@@ -98,4 +100,14 @@ test "a vote by stake can lose its heaviest parties until they outweigh what it 
   expect rule.more_domains_survived(layout, Allowance(), "party") == :up_to(survived)
   expect rule.survival(layout, Allowance([("party", 30)], members: 90)) is :stopped(outage)
     and outage.size() == survived + 1
+}
+
+test "single members are counted as quickly as losses, in a weighted vote of 40 sites" (seed: u64) {
+  var rng = random.new(seed)
+  sites = runs("site", numbered(120), 3)
+  rule = quorum.weighted_majority(
+    draw_stakes(edit rng, sites.map(site => majority(members(site.members))))
+  )
+  expect rule.losses_survived() is :up_to(count)
+    and rule.more_members_survived(Layout(sites), Allowance()) == :up_to(count)
 }
