@@ -69,7 +69,7 @@ fn BreachSearch.find(edit self, stage: Stage) -> Breach? {
   }
 
   if @cleared.has(stage) { return none }
-  if plainly_implies(premise, goal.fortified(@domains[at..], budget)) { return none }
+  if is_plainly_safe(premise, goal, @domains[at..], budget) { return none }
 
   name = next_member(premise, @order)
   found = if is_exposed([name], @domains[at..], budget) {

@@ -4,12 +4,27 @@
 // meets the vote, whoever is hit.
 part of quorum
 
-// A domain or a single member, and the weight of the seats that it can affect.
+// Who is known to be in the group. If everyone is, it may take several losses to stop a seat.
+type Turnout = everyone | unknown
+
+// Shares of a seat are counted in this many parts, which divide evenly by each number up to 12.
+const whole = 27_720
+
+// A domain or a single member, and its shares of a vote's seats, each times that seat's weight.
 type Exposure { counted: Counted, name: Text, weight: Needed }
+
+// If this returns true, no outage of these domains that's within the budget is a breach.
+fn is_plainly_safe(premise: Rule, goal: Rule, domains: [Domain], budget: Budget) -> Bool {
+  if needs_everyone(premise) {
+    goal.fortified(domains, budget, :everyone) is not :never_met
+  } else {
+    plainly_implies(premise, goal.fortified(domains, budget, :unknown))
+  }
+}
 
 // Returns a stricter rule. A group that meets it still meets this one after any outage of these
 // domains that's within the budget.
-fn Rule.fortified(self, domains: [Domain], budget: Budget) -> Rule {
+fn Rule.fortified(self, domains: [Domain], budget: Budget, turnout: Turnout) -> Rule {
   vote = match self {
     :always_met | :never_met => return self
     :member(name) => {
@@ -19,38 +34,49 @@ fn Rule.fortified(self, domains: [Domain], budget: Budget) -> Rule {
     :vote(own) => own
   }
 
-  at_risk = most_weight(exposures(vote, domains), budget) else return :never_met
+  most = most_weight(exposures(vote, domains, turnout), budget) else return :never_met
+  at_risk = most / whole
   if at_risk == 0 { return self }
 
   // A group can have weight to spare, or meet enough seats that are fortified themselves.
-  raised = weighted_at_least(vote.needed.checked_add(at_risk) else return :never_met, vote.seats)
-  seats = vote.seats.map(seat => Seat { ..seat, rule: seat.rule.fortified(domains, budget) })
+  raised = weighted_at_least(vote.needed + at_risk, vote.seats)
+  seats =
+    vote.seats.map(seat => Seat { ..seat, rule: seat.rule.fortified(domains, budget, turnout) })
   any_of([raised, weighted_at_least(vote.needed, seats)])
 }
 
-fn exposures(vote: Vote, domains: [Domain]) -> List<Exposure> {
+fn exposures(vote: Vote, domains: [Domain], turnout: Turnout) -> List<Exposure> {
   by_domain = domains.map(domain => Exposure {
     counted: :domains(domain.kind),
     name: domain.name,
-    weight: weight_affected(vote.seats, domain.members),
+    weight: weighted_shares(vote, domain.members, turnout),
   })
 
-  by_member = Rule.vote(vote)
-    .members()
-    .map(name => Exposure { counted: :members, name, weight: weight_affected(vote.seats, [name]) })
+  by_member = Rule.vote(vote).members().map(name => Exposure {
+    counted: :members,
+    name,
+    weight: weighted_shares(vote, [name], turnout),
+  })
 
   by_domain + by_member
 }
 
-fn weight_affected(seats: [Seat], names: [Text]) -> Needed {
-  seats.sum(seat => i128(if mentions_any(seat.rule, names) { seat.weight } else { 0 }))
+fn weighted_shares(vote: Vote, lost: [Text], turnout: Turnout) -> Needed {
+  vote.seats.sum(seat => i128(seat.weight) * share(seat.rule, lost, turnout))
 }
 
-fn mentions_any(rule: Rule, names: [Text]) -> Bool {
+// Returns how far these losses go toward stopping a rule. Losses that stop it together have shares
+// that add up to the whole, or more.
+fn share(rule: Rule, lost: [Text], turnout: Turnout) -> i128 {
   match rule {
-    :always_met | :never_met => false
-    :member(name) => names.has(name)
-    :vote(vote) => vote.seats.any(seat => mentions_any(seat.rule, names))
+    :always_met | :never_met => 0
+    :member(name) => if lost.has(name) { whole } else { 0 }
+    :vote(vote) => {
+      shares = weighted_shares(vote, lost, turnout)
+      if shares == 0 { return 0 }
+      spare = if turnout is :everyone { total_weight(vote.seats) - vote.needed } else { 0 }
+      min((shares + spare) / (spare + 1), whole)
+    }
   }
 }
 

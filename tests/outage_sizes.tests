@@ -111,3 +111,26 @@ test "single members are counted as quickly as losses, in a weighted vote of 40 
   expect rule.losses_survived() is :up_to(count)
     and rule.more_members_survived(Layout(sites), Allowance()) == :up_to(count)
 }
+
+test "a weighted vote of 33 sites survives some sites, and two members for each further one" (
+  seed: u64,
+) {
+  var rng = random.new(seed)
+  sites = runs("site", numbered(99), 3)
+  seats = draw_stakes(edit rng, sites.map(site => majority(members(site.members))))
+  spare = seats.sum(seat => seat.weight) * rng.between(25, 49) / 100
+  rule = weighted_at_least(seats.sum(seat => seat.weight) - spare, seats)
+
+  survived = heaviest_within(seats.map(seat => seat.weight), spare)
+  pairs = rng.below(3)
+  expect rule.more_domains_survived(Layout(sites), Allowance(members: 2 * pairs), "site")
+    == :up_to(survived - pairs)
+}
+
+test "a majority of 11 sites of 11 can lose six members for each site that's left to lose" {
+  sites = runs("site", numbered(121), 11)
+  rule = majority(sites.map(site => majority(members(site.members))))
+  lost = each(0..=5)
+  expect rule.more_members_survived(Layout(sites), Allowance([("site", lost)]))
+    == :up_to(6 * (6 - lost) - 1)
+}
