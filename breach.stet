@@ -21,11 +21,13 @@ fn Budget.after(self, counted: Counted) -> Budget {
   }
 }
 
-// Whether any of these members is in one of these domains that can still fail.
+// Whether a domain can still fail, and has any of these members.
+fn can_hit(domain: Domain, names: [Text], budget: Budget) -> Bool {
+  budget.affords(:domains(domain.kind)) and domain.members.any(name => names.has(name))
+}
+
 fn is_exposed(names: [Text], domains: [Domain], budget: Budget) -> Bool {
-  domains.any(
-    domain => budget.affords(:domains(domain.kind)) and domain.members.any(name => names.has(name))
-  )
+  domains.any(domain => can_hit(domain, names, budget))
 }
 
 // What's left to search. The domains before `at` have been decided.
@@ -37,7 +39,8 @@ type BreachSearch { order: List<Text>, domains: List<Domain>, cleared: Set<Stage
 // aren't hit don't meet `goal`, if there are any such.
 fn find_breach(premise: Rule, goal: Rule, layout: Layout, budget: Budget) -> Breach? {
   order = joint_search_order(premise, goal)
-  var search = BreachSearch { order, domains: domain_order(layout.domains, order) }
+  domains = layout.domains.filter(domain => can_hit(domain, order, budget))
+  var search = BreachSearch { order, domains: domain_order(domains, order) }
   breach = try search.find(Stage { premise, goal, budget })
   outage = Outage {
     domains: breach.outage.domains.sorted(),

@@ -134,3 +134,11 @@ test "a majority of 11 sites of 11 can lose six members for each site that's lef
   expect rule.more_members_survived(Layout(sites), Allowance([("site", lost)]))
     == :up_to(6 * (6 - lost) - 1)
 }
+
+test "a layout can list a whole fleet, of which a rule mentions a few" {
+  fleet = numbered(20_000)
+  layout = Layout(runs("host", fleet, 1) + runs("rack", fleet, 20))
+  rule = majority(members(List.filled_by(45, at => fleet[at * 10])))
+  expect rule.more_domains_survived(layout, Allowance([("host", 3)], members: 1), "rack")
+    == :up_to(9)
+}
