@@ -52,6 +52,10 @@ fn find_breach(premise: Rule, goal: Rule, layout: Layout, budget: Budget) -> Bre
 
 // allow(deep-input): Each call fixes a member or decides a domain, so their number limits the depth.
 fn BreachSearch.find(edit self, stage: Stage) -> Breach? {
+  proved require has_all_members(@order, stage.premise) and stage.at <= @domains.size
+  claim terminates
+  decreases (mention_count(stage.premise) + mention_count(stage.goal), @domains.size - stage.at, 1)
+
   Stage { premise, goal, at, budget } = stage
   if premise is :never_met or goal is :always_met { return none }
   if premise is :always_met { return Breach {} }
@@ -89,6 +93,10 @@ fn BreachSearch.find(edit self, stage: Stage) -> Breach? {
 
 // Tries the outages that have the next domain, and those that don't.
 fn BreachSearch.find_by_domain(edit self, stage: Stage) -> Breach? {
+  proved require has_all_members(@order, stage.premise) and stage.at < @domains.size
+  claim terminates
+  decreases (mention_count(stage.premise) + mention_count(stage.goal), @domains.size - stage.at, 0)
+
   Stage { premise, goal, at, budget } = stage
   domain = @domains[at]
   if budget.affords(:domains(domain.kind)) {
@@ -106,6 +114,11 @@ fn BreachSearch.find_by_domain(edit self, stage: Stage) -> Breach? {
 // Tries a member who is in no domain that can still fail. They're in the group and hit, or in it
 // and not hit, or not in it.
 fn BreachSearch.find_by_member(edit self, stage: Stage, name: Text) -> Breach? {
+  proved require has_all_members(@order, stage.premise) and stage.at <= @domains.size
+  proved require mentions(stage.premise, name)
+  claim terminates
+  decreases (mention_count(stage.premise) + mention_count(stage.goal), @domains.size - stage.at, 0)
+
   Stage { premise, goal, at, budget } = stage
   (premise_with, premise_without) = premise.split(name)
   (goal_with, goal_without) = goal.split(name)
@@ -134,6 +147,51 @@ fn find_by_losses(stage: Stage) -> Breach? {
 
 // If this returns true, a group has to have all of the rule's members to meet it.
 fn needs_everyone(rule: Rule) -> Bool {
+  claim every group: List<Text> {
+    if result and meets(rule, group) { has_all_members(group, rule) }
+  }
+
   :vote(vote) = rule else return true
   vote.is_all() and vote.seats.all(seat => needs_everyone(seat.rule))
+}
+
+// Whether an outage is within the budget, counting only these domains.
+spec fn fits(domains: [Domain], budget: Budget, outage: Outage) -> Bool {
+  is_allowed(domains, budget.allowance, outage)
+    and domains.count(domain => outage.domains.has(domain.name)) + outage.members.size
+      <= budget.total
+}
+
+// Whether there's no breach.
+spec fn is_safe(premise: Rule, goal: Rule, domains: [Domain], budget: Budget) -> Bool {
+  every outage: Outage {
+    every group: List<Text> {
+      if fits(domains, budget, outage) and meets(premise, group) {
+        meets(goal, unhit(group, domains, outage))
+      }
+    }
+  }
+}
+
+// Only an outage's single members can hit someone who isn't exposed.
+proof fn only_hit_alone(names: [Text], domains: [Domain], budget: Budget, outage: Outage) {
+  require fits(domains, budget, outage)
+  require every domain in domains {
+    if budget.affords(:domains(domain.kind)) { not share_a_member(domain.members, names) }
+  }
+
+  claim every name in names { is_hit(domains, outage, name) == outage.members.has(name) }
+
+  only_afforded_domains_fail(domains, budget, outage)
+}
+
+proof fn only_afforded_domains_fail(domains: [Domain], budget: Budget, outage: Outage) {
+  require fits(domains, budget, outage)
+  claim every domain in domains {
+    if outage.domains.has(domain.name) { budget.affords(:domains(domain.kind)) }
+  }
+
+  prove every domain in domains {
+    if outage.domains.has(domain.name) { failed_count(domains, outage, domain.kind) >= 1 }
+  }
 }

@@ -29,6 +29,10 @@ pub type Allowance { pub readonly domains: List<(Text, Count)>, pub readonly mem
 // zero, and a count may exceed what exists. Panics if a kind is given twice.
 pub fn Allowance.new(take domains: List<(Text, Count)> = [], members: Count = 0) -> Allowance {
   claim result.domains == old domains and result.members == members
+  claim every given in old domains { result.count_for(given.0) == given.1 }
+  claim every kind: Text {
+    result.count_for(kind) == 0 or any given in old domains { given.0 == kind }
+  }
 
   if first_repeat(domains.map(((kind, _)) => kind)) is some(kind) {
     panic("the kind {kind} is given twice")
@@ -53,6 +57,12 @@ fn Allowance.count(self, counted: Counted) -> Count {
 }
 
 fn Allowance.with_count(self, counted: Counted, count: Count) -> Allowance {
+  claim result.members == if counted is :members { count } else { @members }
+  claim every kind: Text {
+    result.count_for(kind)
+      == if counted is :domains(own) and own == kind { count } else { @count_for(kind) }
+  }
+
   :domains(kind) = counted else return Allowance { ..self, members: count }
   var domains = copy @domains
   if domains.find_where(((own, _)) => own == kind) is some(at) {
@@ -81,6 +91,8 @@ pub data Outage { domains: List<Text> = [], members: List<Text> = [] }
 pub fn Outage.size(self) -> Int { @domains.size + @members.size }
 
 fn Layout.hits(self, outage: Outage, name: Text) -> Bool {
+  claim result == is_hit(@domains, outage, name)
+
   outage.members.has(name)
     or @domains.any(domain => outage.domains.has(domain.name) and domain.members.has(name))
 }
@@ -102,4 +114,36 @@ fn first_repeat(names: [Text]) -> Text? {
 
 pub spec fn have_own_names(domains: [Domain]) -> Bool {
   domains.all_distinct(domain => domain.name)
+}
+
+pub spec fn is_hit(domains: [Domain], outage: Outage, name: Text) -> Bool {
+  outage.members.has(name)
+    or any domain in domains { outage.domains.has(domain.name) and domain.members.has(name) }
+}
+
+pub spec fn members_hit(domains: [Domain], outage: Outage) -> [Text] {
+  claim every name: Text { result.has(name) == is_hit(domains, outage, name) }
+
+  outage.members
+    + domains.filter(domain => outage.domains.has(domain.name)).flat_map(domain => domain.members)
+}
+
+// Those of a group who weren't hit.
+pub spec fn unhit(group: [Text], domains: [Domain], outage: Outage) -> [Text] {
+  claim every name: Text {
+    result.has(name) == (group.has(name) and not is_hit(domains, outage, name))
+  }
+
+  group.filter(name => not is_hit(domains, outage, name))
+}
+
+// How many of an outage's domains are of this kind.
+pub spec fn failed_count(domains: [Domain], outage: Outage, kind: Text) -> Int {
+  domains.count(domain => domain.kind == kind and outage.domains.has(domain.name))
+}
+
+pub spec fn is_allowed(domains: [Domain], allowance: Allowance, outage: Outage) -> Bool {
+  outage.members.size <= allowance.members and every kind: Text {
+    failed_count(domains, outage, kind) <= allowance.count_for(kind)
+  }
 }
