@@ -147,3 +147,10 @@ pub spec fn is_allowed(domains: [Domain], allowance: Allowance, outage: Outage) 
     failed_count(domains, outage, kind) <= allowance.count_for(kind)
   }
 }
+
+// Whether each domain that an outage names is one of these.
+pub spec fn names_only(domains: [Domain], outage: Outage) -> Bool {
+  every name in outage.domains {
+    any domain in domains { domain.name == name }
+  }
+}

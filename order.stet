@@ -28,6 +28,8 @@ fn joint_search_order(rule: Rule, other: Rule) -> List<Text> {
 // Lists domains as their first members come in the order, with larger ones before those inside
 // them.
 fn domain_order(domains: [Domain], order: [Text]) -> List<Domain> {
+  claim is_permutation(result, domains)
+
   domains.sorted_by(
     domain => (
       order.find_where(name => domain.members.has(name)) else order.size,

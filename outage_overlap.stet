@@ -19,8 +19,9 @@ pub fn Rule.overlap_despite(
 
   // The rules still overlap if whoever meets this one blocks the other without those who were hit.
   breach = find_breach(self, other.dual(), layout, Budget { allowance }) else return :always
-  unhit = breach.group.filter(name => not layout.hits(breach.outage, name))
-  rest = other.members().filter(name => not unhit.has(name))
+  honest = breach.group.filter(name => not layout.hits(breach.outage, name))
+  rest = other.members().filter(name => not honest.has(name))
+  proof the_rest_decide(other, unhit(breach.group, layout.domains, breach.outage), rest)
   first = @trim(breach.group)
   second = other.trim(rest)
   :separate(layout.trim(breach.outage, first.filter(name => second.has(name))), first, second)
