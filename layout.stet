@@ -46,8 +46,8 @@ pub fn Allowance.count_for(self, kind: Text) -> Count {
   @domains.first_where(((own, _)) => own == kind)?.1 else 0
 }
 
-// One of an allowance's counts.
-type Counted = domains(Text) | members
+// One of an allowance's counts. Callers only meet this in claims.
+pub type Counted = domains(Text) | members
 
 fn Allowance.count(self, counted: Counted) -> Count {
   match counted {
@@ -76,6 +76,8 @@ fn Allowance.with_count(self, counted: Counted, count: Count) -> Allowance {
 
 // A mistyped kind would allow nothing, and so pass as safe.
 fn Layout.check_kinds(self, allowance: Allowance) {
+  claim has_kinds(@domains, allowance)
+
   for (kind, _) in allowance.domains { @check_kind(kind) }
 }
 
@@ -153,4 +155,17 @@ pub spec fn names_only(domains: [Domain], outage: Outage) -> Bool {
   every name in outage.domains {
     any domain in domains { domain.name == name }
   }
+}
+
+// Whether an outage is listed as in an answer: real domains, and each list sorted with none twice.
+pub spec fn is_listed(domains: [Domain], outage: Outage) -> Bool {
+  names_only(domains, outage) and is_ascending(outage.domains) and is_ascending(outage.members)
+}
+
+pub spec fn has_kind(domains: [Domain], kind: Text) -> Bool {
+  any domain in domains { domain.kind == kind }
+}
+
+pub spec fn has_kinds(domains: [Domain], allowance: Allowance) -> Bool {
+  every given in allowance.domains { has_kind(domains, given.0) }
 }

@@ -13,6 +13,11 @@ pub fn Rule.more_domains_survived(
   allowance: Allowance,
   kind: Text,
 ) -> Margin {
+  claim is_margin(self, layout.domains, allowance, :domains(kind), result)
+  claim has_kinds(layout.domains, allowance) and has_kind(layout.domains, kind)
+  claim terminates
+  claim never panics except [Layout.check_kind, "deep recursion", "deep values"]
+
   layout.check_kinds(allowance)
   layout.check_kind(kind)
   @margin(layout, allowance, :domains(kind))
@@ -21,23 +26,138 @@ pub fn Rule.more_domains_survived(
 // Returns how many more single members the rule can lose, on top of the allowance. Panics if the
 // allowance has a kind that no domain has.
 pub fn Rule.more_members_survived(self, layout: Layout, allowance: Allowance) -> Margin {
+  claim is_margin(self, layout.domains, allowance, :members, result)
+  claim has_kinds(layout.domains, allowance)
+  claim terminates
+  claim never panics except [Layout.check_kind, "deep recursion", "deep values"]
+
   layout.check_kinds(allowance)
   @margin(layout, allowance, :members)
 }
 
 fn Rule.margin(self, layout: Layout, allowance: Allowance, counted: Counted) -> Margin {
+  claim is_margin(self, layout.domains, allowance, counted, result)
+  claim terminates
+
+  spec domains = layout.domains
   if @find_stoppage(layout, Budget { allowance }) is not none { return :already_stopped }
-  any_number = Budget { allowance: allowance.with_count(counted, Int.max_value()) }
-  worst = @find_stoppage(layout, any_number) else return :unlimited
+  allowed = allowance.count(counted)
+  var worst = @find_stoppage_with(layout, allowance, counted, Int.max_value()) else {
+    prove every outage: Outage {
+      every more: Count {
+        if is_allowed_with(domains, allowance, counted, more, outage) {
+          is_allowed_with(domains, allowance, counted, Int.max_value() - allowed, outage)
+        }
+      }
+    }
+
+    return :unlimited
+  }
 
   // The rule survives if the count is `safe`, and not if it's `fatal`.
-  allowed = allowance.count(counted)
   var safe: Count = allowed, fatal = worst.size()
+  proof its_size_is_enough(domains, allowance, counted, Int.max_value() - allowed, worst)
   while fatal - safe > 1 {
+    invariant safe >= allowed and survives_with(self, domains, allowance, counted, safe - allowed)
+    invariant fatal <= Size.largest()
+      and stops(worst, self, domains)
+      and is_allowed_with(domains, allowance, counted, fatal - allowed, worst)
+    decreases fatal - safe
+
     count = (safe + fatal) / 2
-    budget = Budget { allowance: allowance.with_count(counted, count) }
-    if @find_stoppage(layout, budget) is none { safe = count } else { fatal = count }
+    match @find_stoppage_with(layout, allowance, counted, count) {
+      some(outage) => {
+        worst = outage
+        fatal = count
+      }
+      none => safe = count
+    }
   }
 
   :up_to(safe - allowed)
+}
+
+// Returns an outage that stops the rule, if there is one once this count is changed.
+fn Rule.find_stoppage_with(
+  self,
+  layout: Layout,
+  allowance: Allowance,
+  counted: Counted,
+  count: Count,
+) -> Outage? {
+  spec more = count - allowance.count(counted)
+
+  claim if result is some(outage) {
+    is_allowed_with(layout.domains, allowance, counted, more, outage)
+      and stops(outage, self, layout.domains)
+  } else {
+    survives_with(self, layout.domains, allowance, counted, more)
+  }
+
+  @find_stoppage(layout, Budget { allowance: allowance.with_count(counted, count) })
+}
+
+pub spec fn is_margin(
+  rule: Rule,
+  domains: [Domain],
+  allowance: Allowance,
+  counted: Counted,
+  margin: Margin,
+) -> Bool {
+  match margin {
+    :already_stopped => not survives_all(rule, domains, allowance)
+    :up_to(more) => survives_with(rule, domains, allowance, counted, more)
+      and not survives_with(rule, domains, allowance, counted, more + 1)
+    :unlimited => every more: Count { survives_with(rule, domains, allowance, counted, more) }
+  }
+}
+
+// Whether a rule survives every outage that's allowed once `more` is added to one count.
+pub spec fn survives_with(
+  rule: Rule,
+  domains: [Domain],
+  allowance: Allowance,
+  counted: Counted,
+  more: Int,
+) -> Bool {
+  every outage: Outage {
+    if is_allowed_with(domains, allowance, counted, more, outage) {
+      not stops(outage, rule, domains)
+    }
+  }
+}
+
+pub spec fn is_allowed_with(
+  domains: [Domain],
+  allowance: Allowance,
+  counted: Counted,
+  more: Int,
+  outage: Outage,
+) -> Bool {
+  outage.members.size <= allowance.members + (if counted is :members { more } else { 0 })
+    and every kind: Text {
+      failed_count(domains, outage, kind)
+        <= allowance.count_for(kind)
+          + (if counted is :domains(own) and own == kind { more } else { 0 })
+    }
+}
+
+// No outage needs a count that's above its own size.
+proof fn its_size_is_enough(
+  domains: [Domain],
+  allowance: Allowance,
+  counted: Counted,
+  more: Int,
+  outage: Outage,
+) {
+  require have_own_names(domains), is_allowed_with(domains, allowance, counted, more, outage)
+  claim is_allowed_with(
+    domains,
+    allowance,
+    counted,
+    outage.size() - allowance.count(counted),
+    outage,
+  )
+
+  no_more_than_named(domains, outage)
 }

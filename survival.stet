@@ -7,13 +7,42 @@ pub type Survival = survives | stopped(Outage)
 // rule, with the fewest domains and single members. For a rule that's never met, that's the empty
 // outage. Panics if the allowance has a kind that no domain has.
 pub fn Rule.survival(self, layout: Layout, allowance: Allowance) -> Survival {
+  claim (result is :survives) == survives_all(self, layout.domains, allowance)
+  claim if result is :stopped(outage) {
+    is_allowed(layout.domains, allowance, outage)
+      and is_listed(layout.domains, outage)
+      and stops(outage, self, layout.domains)
+  }
+
+  claim if result is :stopped(outage) {
+    every other: Outage {
+      if is_allowed(layout.domains, allowance, other) and stops(other, self, layout.domains) {
+        outage.size() <= other.size()
+      }
+    }
+  }
+
+  claim has_kinds(layout.domains, allowance)
+  claim terminates
+  claim never panics except [Layout.check_kind, "deep recursion", "deep values"]
+
   layout.check_kinds(allowance)
 
   var best = @find_stoppage(layout, Budget { allowance }) else return :survives
 
-  // No outage that's smaller than `low` stops the rule.
   var low = 0
   while low < best.size() {
+    invariant is_allowed(layout.domains, allowance, best)
+      and is_listed(layout.domains, best)
+      and stops(best, self, layout.domains)
+    invariant low >= 0 and every other: Outage {
+      if is_allowed(layout.domains, allowance, other) and stops(other, self, layout.domains) {
+        low <= other.size()
+      }
+    }
+
+    decreases best.size() - low
+
     total = (low + best.size()) / 2
     match @find_stoppage(layout, Budget { allowance: copy allowance, total }) {
       some(smaller) => best = smaller
@@ -26,6 +55,58 @@ pub fn Rule.survival(self, layout: Layout, allowance: Allowance) -> Survival {
 
 // Returns an outage within the budget that stops the rule, if there is one.
 fn Rule.find_stoppage(self, layout: Layout, budget: Budget) -> Outage? {
-  everyone = all_of(members(@members()))
-  find_breach(everyone, self, layout, budget)?.outage
+  claim if result is some(outage) {
+    is_allowed(layout.domains, budget.allowance, outage)
+      and outage.size() <= budget.total
+      and is_listed(layout.domains, outage)
+      and stops(outage, self, layout.domains)
+  }
+
+  claim every outage: Outage {
+    if is_allowed(layout.domains, budget.allowance, outage)
+        and outage.size() <= budget.total
+        and stops(outage, self, layout.domains) {
+      result is not none
+    }
+  }
+
+  spec domains = layout.domains
+  names = @members()
+  everyone = all_of(members(names))
+  prove every group: List<Text> { meets(everyone, group) == is_within(names, group) }
+  prove every outage: Outage {
+    every group: List<Text> {
+      if meets(everyone, group) {
+        stops(outage, self, domains) != meets(self, unhit(group, domains, outage))
+      }
+    }
+  } by {
+    the_rest_decide(self, members_hit(domains, outage), unhit(group, domains, outage))
+  }
+
+  breach = find_breach(everyone, self, layout, budget) else {
+    prove every outage: Outage {
+      if is_allowed(domains, budget.allowance, outage) and outage.size() <= budget.total {
+        not stops(outage, self, domains)
+      }
+    } by {
+      an_allowed_outage_fits(domains, budget, outage)
+      prove meets(everyone, names)
+    }
+
+    return none
+  }
+
+  breach.outage
+}
+
+// Whether those who aren't hit aren't enough.
+pub spec fn stops(outage: Outage, rule: Rule, domains: [Domain]) -> Bool {
+  not survives(rule, members_hit(domains, outage))
+}
+
+pub spec fn survives_all(rule: Rule, domains: [Domain], allowance: Allowance) -> Bool {
+  every outage: Outage {
+    if is_allowed(domains, allowance, outage) { not stops(outage, rule, domains) }
+  }
 }

@@ -473,3 +473,24 @@ proof fn sorting_is_ignored(
   same_domains_count_the_same(domains, outage, sorted)
   more_is_enough(goal, unhit(group, domains, sorted), unhit(group, domains, outage))
 }
+
+// An outage has no more of a layout's domains than it has names for them.
+proof fn no_more_than_named(domains: [Domain], outage: Outage) {
+  require have_own_names(domains)
+  claim domains.count(domain => outage.domains.has(domain.name)) <= outage.domains.size
+
+  pigeonhole(
+    domains.filter(domain => outage.domains.has(domain.name)),
+    domain => domain.name,
+    outage.domains,
+  )
+}
+
+proof fn an_allowed_outage_fits(domains: [Domain], budget: Budget, outage: Outage) {
+  require have_own_names(domains),
+    is_allowed(domains, budget.allowance, outage),
+    outage.size() <= budget.total
+  claim fits(domains, budget, outage)
+
+  no_more_than_named(domains, outage)
+}
