@@ -169,3 +169,16 @@ pub spec fn has_kind(domains: [Domain], kind: Text) -> Bool {
 pub spec fn has_kinds(domains: [Domain], allowance: Allowance) -> Bool {
   every given in allowance.domains { has_kind(domains, given.0) }
 }
+
+pub spec fn allows_nothing(allowance: Allowance) -> Bool {
+  allowance.members == 0 and every kind: Text { allowance.count_for(kind) == 0 }
+}
+
+proof fn only_members_are_hit(domains: [Domain], outage: Outage) {
+  require every kind: Text { failed_count(domains, outage, kind) <= 0 }
+  claim members_hit(domains, outage) == outage.members
+
+  prove every domain in domains { not outage.domains.has(domain.name) } by {
+    prove failed_count(domains, outage, domain.kind) <= 0
+  }
+}

@@ -161,3 +161,58 @@ proof fn its_size_is_enough(
 
   no_more_than_named(domains, outage)
 }
+
+// With nothing allowed, the count of single members is that of `losses_survived`.
+pub proof fn members_agree_if_nothing_is_allowed(rule: Rule, layout: Layout, allowance: Allowance) {
+  require allows_nothing(allowance)
+  claim if rule.more_members_survived(layout, allowance) returns margin
+      and rule.losses_survived() returns losses {
+    match losses {
+      :never_met => margin is :already_stopped
+      :up_to(count) => margin is :up_to(more) and more == count
+      :unlimited => margin is :unlimited
+    }
+  }
+
+  if rule.more_members_survived(layout, allowance) returns margin
+      and rule.losses_survived() returns losses {
+    only_losses_are_allowed(rule, layout.domains, allowance, 0)
+    prove survives_all(rule, layout.domains, allowance)
+      == survives_with(rule, layout.domains, allowance, :members, 0)
+    if margin is :up_to(more) {
+      only_losses_are_allowed(rule, layout.domains, allowance, more)
+      only_losses_are_allowed(rule, layout.domains, allowance, more + 1)
+    }
+
+    if losses is :up_to(count) {
+      only_losses_are_allowed(rule, layout.domains, allowance, count + 1)
+    }
+
+    prove every lost: List<Text> {
+      if lost.size <= 0 { survives(rule, lost) == survives(rule, []) }
+    }
+  }
+}
+
+proof fn only_losses_are_allowed(rule: Rule, domains: [Domain], allowance: Allowance, more: Int) {
+  require allows_nothing(allowance)
+  claim survives_with(rule, domains, allowance, :members, more) == every lost: List<Text> {
+    if lost.size <= more { survives(rule, lost) }
+  }
+
+  prove every outage: Outage {
+    if is_allowed_with(domains, allowance, :members, more, outage) {
+      stops(outage, rule, domains) != survives(rule, outage.members)
+    }
+  } by {
+    only_members_are_hit(domains, outage)
+  }
+
+  prove every lost: List<Text> {
+    if lost.size <= more and survives_with(rule, domains, allowance, :members, more) {
+      survives(rule, lost)
+    }
+  } by {
+    prove is_allowed_with(domains, allowance, :members, more, Outage { members: lost })
+  }
+}

@@ -155,3 +155,30 @@ proof fn more_domains_hit_more(domains: [Domain], outage: Outage, larger: Outage
     if is_hit(domains, outage, name) { is_hit(domains, larger, name) }
   }
 }
+
+// With nothing allowed, the verdict is that of `overlap`.
+pub proof fn overlap_agrees_if_nothing_is_allowed(
+  rule: Rule,
+  other: Rule,
+  layout: Layout,
+  allowance: Allowance,
+) {
+  require allows_nothing(allowance)
+  claim if rule.overlap_despite(other, layout, allowance) returns answer
+      and rule.overlap(other) returns plain {
+    (answer is :always) == (plain is :always)
+  }
+
+  prove every outage: Outage {
+    every group: List<Text> {
+      if is_allowed(layout.domains, allowance, outage) {
+        is_within(group, unhit(group, layout.domains, outage))
+      }
+    }
+  } by {
+    only_members_are_hit(layout.domains, outage)
+  }
+
+  prove is_allowed(layout.domains, allowance, Outage {})
+  prove must_overlap_despite(rule, other, layout.domains, allowance) == must_overlap(rule, other)
+}
