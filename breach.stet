@@ -82,8 +82,7 @@ fn BreachSearch.find(edit self, stage: Stage) -> Breach? {
   proof nobody_is_not_enough(goal)
   if premise is :always_met { return Breach {} }
 
-  // The group may as well have those who only help the premise, and not those who only help the
-  // goal.
+  // The group may as well have all who only help the premise, and none who only help the goal.
   in_premise = premise.member_set()
   in_goal = goal.member_set()
   helpers = in_premise.difference(in_goal).into_list()
@@ -199,8 +198,7 @@ fn BreachSearch.find_by_member(edit self, stage: Stage, name: Text) -> Breach? {
   none
 }
 
-// If the group has to have all of `names`, and no domain can hit them, only losses can stop the
-// goal.
+// If the group has to have all of `names`, and no domain can hit them, only single losses matter.
 fn BreachSearch.find_by_losses(self, stage: Stage, names: List<Text>) -> Breach? {
   proved require stage.at <= @domains.size
     and not can_be_hit(names, @domains[stage.at..], stage.budget)

@@ -52,8 +52,6 @@ fn Rule.fortified(self, domains: [Domain], budget: Budget, turnout: Turnout) -> 
       if budget.affords(:members) or is_exposed([name], domains, budget) { return :never_met }
       prove every outage: Outage {
         if fits(domains, budget, outage) { not is_hit(domains, outage, name) }
-      } by {
-        only_hit_alone([name], domains, budget, outage)
       }
 
       return self
@@ -70,11 +68,6 @@ fn Rule.fortified(self, domains: [Domain], budget: Budget, turnout: Turnout) -> 
   var seats = List<Seat>()
   for at, seat in vote.seats {
     invariant seats.size == at
-    invariant every i, done in seats {
-      done.weight == vote.seats[i].weight
-        and withstands(done.rule, vote.seats[i].rule, domains, budget, turnout)
-    }
-
     invariant every done in seats {
       every name: Text {
         if mentions(done.rule, name) { mentions(self, name) }
@@ -178,7 +171,6 @@ fn weighted_shares(vote: Vote, lost: [Text], turnout: Turnout) -> Needed {
 
   var shares: i128 = 0
   for at, seat in vote.seats {
-    invariant shares == exact_shares(vote.seats[..at], lost, turnout)
     invariant 0 <= shares <= at * whole * Int.max_value()
 
     shares += i128(seat.weight) * share(seat.rule, lost, turnout)

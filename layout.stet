@@ -105,7 +105,6 @@ fn first_repeat(names: [Text]) -> Text? {
   var seen = Set<Text>()
   for at, name in names {
     invariant every other: Text { seen.has(other) == names[..at].has(other) }
-    invariant has_no_repeats(names[..at])
 
     if seen.has(name) { return name }
     seen.add(name)

@@ -42,36 +42,19 @@ fn Rule.margin(self, layout: Layout, allowance: Allowance, counted: Counted) -> 
   spec domains = layout.domains
   if @find_stoppage(layout, Budget { allowance }) is not none { return :already_stopped }
   allowed = allowance.count(counted)
-  var worst = @find_stoppage_with(layout, allowance, counted, Int.max_value()) else {
-    prove every outage: Outage {
-      every more: Count {
-        if is_allowed_with(domains, allowance, counted, more, outage) {
-          is_allowed_with(domains, allowance, counted, Int.max_value() - allowed, outage)
-        }
-      }
-    }
+  worst = @find_stoppage_with(layout, allowance, counted, Int.max_value()) else return :unlimited
 
-    return :unlimited
-  }
-
-  // The rule survives if the count is `safe`, and not if it's `fatal`.
   var safe: Count = allowed, fatal = worst.size()
   proof its_size_is_enough(domains, allowance, counted, Int.max_value() - allowed, worst)
   while fatal - safe > 1 {
+    // The rule survives if the count is `safe`, and not if it's `fatal`.
     invariant safe >= allowed and survives_with(self, domains, allowance, counted, safe - allowed)
-    invariant fatal <= Size.largest()
-      and stops(worst, self, domains)
-      and is_allowed_with(domains, allowance, counted, fatal - allowed, worst)
+    invariant not survives_with(self, domains, allowance, counted, fatal - allowed)
     decreases fatal - safe
 
-    count = (safe + fatal) / 2
-    match @find_stoppage_with(layout, allowance, counted, count) {
-      some(outage) => {
-        worst = outage
-        fatal = count
-      }
-      none => safe = count
-    }
+    count = safe + (fatal - safe) / 2
+    is_survived = @find_stoppage_with(layout, allowance, counted, count) is none
+    if is_survived { safe = count } else { fatal = count }
   }
 
   :up_to(safe - allowed)
@@ -177,19 +160,12 @@ pub proof fn members_agree_if_nothing_is_allowed(rule: Rule, layout: Layout, all
   if rule.more_members_survived(layout, allowance) returns margin
       and rule.losses_survived() returns losses {
     only_losses_are_allowed(rule, layout.domains, allowance, 0)
-    prove survives_all(rule, layout.domains, allowance)
-      == survives_with(rule, layout.domains, allowance, :members, 0)
     if margin is :up_to(more) {
       only_losses_are_allowed(rule, layout.domains, allowance, more)
-      only_losses_are_allowed(rule, layout.domains, allowance, more + 1)
     }
 
     if losses is :up_to(count) {
       only_losses_are_allowed(rule, layout.domains, allowance, count + 1)
-    }
-
-    prove every lost: List<Text> {
-      if lost.size <= 0 { survives(rule, lost) == survives(rule, []) }
     }
   }
 }

@@ -49,8 +49,6 @@ pub fn Rule.overlap_despite(
         }
       }
     } by {
-      an_allowed_outage_fits(domains, budget, outage)
-      prove meets(blockers, unhit(first, domains, outage))
       outsiders_carry_on(other, unhit(first, domains, outage), second)
     }
 
@@ -65,10 +63,6 @@ pub fn Rule.overlap_despite(
   shared = first.filter(name => second.has(name))
   prove not share_a_member(unhit(first, domains, breach.outage), second)
   outage = layout.trim(breach.outage, shared)
-  prove every kind: Text {
-    failed_count(domains, outage, kind) <= failed_count(domains, breach.outage, kind)
-  }
-
   :separate(outage, first, second)
 }
 
@@ -100,10 +94,6 @@ fn Layout.trim(self, outage: Outage, names: [Text]) -> Outage {
     }
 
     if names.all(name => @hits(fewer, name)) { kept = fewer }
-  }
-
-  prove every name in members {
-    names.has(name) and not is_hit(@domains, without_member(kept, name), name)
   }
 
   kept
@@ -179,6 +169,5 @@ pub proof fn overlap_agrees_if_nothing_is_allowed(
     only_members_are_hit(layout.domains, outage)
   }
 
-  prove is_allowed(layout.domains, allowance, Outage {})
   prove must_overlap_despite(rule, other, layout.domains, allowance) == must_overlap(rule, other)
 }

@@ -32,9 +32,7 @@ pub fn Rule.survival(self, layout: Layout, allowance: Allowance) -> Survival {
 
   var low = 0
   while low < best.size() {
-    invariant is_allowed(layout.domains, allowance, best)
-      and is_listed(layout.domains, best)
-      and stops(best, self, layout.domains)
+    // No allowed outage that's smaller than `low` stops the rule.
     invariant low >= 0 and every other: Outage {
       if is_allowed(layout.domains, allowance, other) and stops(other, self, layout.domains) {
         low <= other.size()
@@ -91,7 +89,6 @@ fn Rule.find_stoppage(self, layout: Layout, budget: Budget) -> Outage? {
       }
     } by {
       an_allowed_outage_fits(domains, budget, outage)
-      prove meets(everyone, names)
     }
 
     return none

@@ -27,18 +27,12 @@ proof fn only_hit_alone(names: [Text], domains: [Domain], budget: Budget, outage
   require fits(domains, budget, outage)
   require not can_be_hit(names, domains, budget)
   claim every name in names { is_hit(domains, outage, name) == outage.members.has(name) }
-
-  only_afforded_domains_fail(domains, budget, outage)
 }
 
 proof fn only_afforded_domains_fail(domains: [Domain], budget: Budget, outage: Outage) {
   require fits(domains, budget, outage)
   claim every domain in domains {
     if outage.domains.has(domain.name) { budget.affords(:domains(domain.kind)) }
-  }
-
-  prove every domain in domains {
-    if outage.domains.has(domain.name) { failed_count(domains, outage, domain.kind) >= 1 }
   }
 }
 
@@ -71,7 +65,6 @@ proof fn helpers_may_join(
   }
 
   if found is some(breach) {
-    prove has_no_repeats(breach.group + helpers)
     only_members_count(
       goal,
       unhit(breach.group + helpers, domains, breach.outage),
@@ -92,12 +85,6 @@ proof fn spoilers_may_leave(
   require is_without(goal, spoilers, rest), are_strangers(premise, spoilers)
   require is_answer(premise, rest, domains, budget, found)
   claim is_answer(premise, goal, domains, budget, found)
-
-  prove every group: List<Text> {
-    if meets(rest, group) { meets(goal, group) }
-  } by {
-    more_is_enough(goal, all_but(group, spoilers), group)
-  }
 
   if found is some(breach) {
     left = unhit(breach.group, domains, breach.outage)
@@ -155,8 +142,6 @@ proof fn a_domain_joins(
 
   claim is_breach(premise, goal, domains, budget, group, larger)
 
-  prove every domain in domains[1..] { domain.name != domains[0].name }
-  the_first_domain(domains, larger)
   same_domains_count_the_same(domains[1..], outage, larger)
   more_is_enough(
     goal,
@@ -201,8 +186,6 @@ proof fn safe_if_it_fails(
     }
   } by {
     the_first_domain(domains, outage)
-    prove fits(domains[1..], left, outage)
-    prove meets(rest, unhit(group, domains[1..], outage))
     more_is_enough(
       goal,
       all_but(unhit(group, domains[1..], outage), domains[0].members),
@@ -228,29 +211,12 @@ proof fn a_domain_stays_up(
   claim is_answer(premise, goal, domains, budget, found)
 
   if found is some(breach) {
-    prove every domain in domains[1..] { domain.name != domains[0].name }
     prove not breach.outage.domains.has(domains[0].name)
-    the_first_domain(domains, breach.outage)
     more_is_enough(
       goal,
       unhit(breach.group, domains, breach.outage),
       unhit(breach.group, domains[1..], breach.outage),
     )
-  } else {
-    prove every outage: Outage {
-      every group: List<Text> {
-        if fits(domains, budget, outage) and meets(premise, group) {
-          meets(goal, unhit(group, domains, outage))
-        }
-      }
-    } by {
-      only_afforded_domains_fail(domains, budget, outage)
-      if not outage.domains.has(domains[0].name) {
-        the_first_domain(domains, outage)
-        prove fits(domains[1..], budget, outage)
-        more_is_enough(goal, unhit(group, domains[1..], outage), unhit(group, domains, outage))
-      }
-    }
   }
 }
 
@@ -292,8 +258,6 @@ proof fn safe_if_hit(
     }
   } by {
     others = Outage { ..outage, members: outage.members.filter(own => own != name) }
-    same_domains_count_the_same(domains, outage, others)
-    prove fits(domains, left, others)
     only_members_count(goal, unhit(group, domains, others), unhit(group, domains, outage))
   }
 }
@@ -334,9 +298,6 @@ proof fn safe_in_each_case(
     }
   } by {
     only_hit_alone([name], domains, budget, outage)
-    prove unhit(group, domains, outage).has(name)
-      == (group.has(name) and not outage.members.has(name))
-    prove if outage.members.has(name) { budget.affords(:members) }
   }
 }
 
@@ -420,10 +381,6 @@ proof fn other_domains_are_ignored(
       if breach.outage.domains.has(domain.name) { can_hit(domain, order, budget) }
     }
 
-    prove every kind: Text {
-      failed_count(domains, breach.outage, kind) == failed_count(kept, breach.outage, kind)
-    }
-
     more_is_enough(
       goal,
       unhit(breach.group, domains, breach.outage),
@@ -446,7 +403,6 @@ proof fn other_domains_are_ignored(
         failed_count(kept, outage, kind) <= failed_count(domains, outage, kind)
       }
 
-      prove fits(kept, budget, outage)
       prove every name in own {
         if is_hit(domains, outage, name) { is_hit(kept, outage, name) }
       }

@@ -43,11 +43,6 @@ proof fn seats_withstand(
         support(seats, group) <= support(vote.seats, unhit(group, domains, outage))
       }
     }
-  } by {
-    prove every seat in vote.seats { has_turnout(group, seat.rule, turnout) }
-    prove every at, seat in seats {
-      if meets(seat.rule, group) { meets(vote.seats[at].rule, unhit(group, domains, outage)) }
-    }
   }
 }
 
@@ -163,8 +158,6 @@ proof fn weights_add_up(
     earlier = seats[..seats.size - 1]
     weights_add_up(earlier, all_lost, group, rest, turnout)
     one_more_seat(earlier, seat, all_lost, turnout)
-    prove seats == earlier + [seat]
-    prove is_paid_for(seat.rule, all_lost, group, rest, turnout)
   }
 }
 
@@ -184,10 +177,7 @@ proof fn parts_add_up(shares: [Int], spare: Int) {
   claim shares.sum(own => part_of(own, spare)) >= whole
     or shares.sum(own => part_of(own, spare)) * (spare + 1) >= shares.sum()
 
-  if shares.last() is some(last) {
-    parts_add_up(shares[..shares.size - 1], spare)
-    prove part_of(last, spare) == whole or part_of(last, spare) * (spare + 1) >= last
-  }
+  if shares.last() is some(last) { parts_add_up(shares[..shares.size - 1], spare) }
 }
 
 proof fn shares_cover_weight(
