@@ -189,3 +189,18 @@ test "with nothing allowed, the number more is the number of losses survived" (s
 
   expect rule.more_members_survived(draw_setting(edit rng).layout(), Allowance()) == expected
 }
+
+test "repeats and strangers in a domain don't even change which outage is shown" (seed: u64) {
+  var rng = random.new(seed)
+  rule = draw_plan(edit rng).rule()
+  setting = draw_setting(edit rng)
+  allowance = setting.allowance()
+  tidy = Layout(setting.domains.map(own => Domain {
+    ..own,
+    members: rule.members().filter(name => own.members.has(name)),
+  }))
+
+  expect rule.survival(setting.layout(), allowance) == rule.survival(tidy, allowance)
+  expect rule.overlap_despite(rule, setting.layout(), allowance)
+    == rule.overlap_despite(rule, tidy, allowance)
+}
