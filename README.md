@@ -29,7 +29,8 @@ fn main() {
 }
 ```
 
-demo/main.stet is a longer example.
+demo/main.stet is a longer example. To ask whether a rule survives "any one site and one more
+server", see [Members who fail together](#members-who-fail-together).
 
 ## The calls
 A member is a name, compared exactly. A group is a list of names, in which order, repeats and
@@ -62,8 +63,59 @@ A rule that's never met overlaps every rule, since it has no group to show. So c
 Members who are fixed as present are no longer part of the rule, so `overlap` doesn't count them as
 shared. Check it before you fix them.
 
-A rule prints its names just as they are, even with commas in them, so the text is only for people to
-read.
+Rules, overlaps and the answers below can all be printed, as in `"{reads.overlap(writes)}"`. Names
+print just as they are, even with commas in them, so the text is only for people to read.
+
+## Members who fail together
+A `Layout` lists domains, such as sites, racks or parties. An `Outage` is some domains and some single
+members, and hits those members and everyone in those domains. An `Allowance` says at most how many
+domains of each kind an outage has, and how many single members besides.
+
+```stet
+import me/quorum { Allowance, Domain, Layout, at_least, members }
+
+fn main() {
+  copies = members(["x1", "x2", "y1", "y2", "z1", "z2"])
+  writes = at_least(4, copies)
+  reads = at_least(3, copies)
+  layout = Layout([
+    Domain { name: "x", kind: "zone", members: ["x1", "x2"] },
+    Domain { name: "y", kind: "zone", members: ["y1", "y2"] },
+    Domain { name: "z", kind: "zone", members: ["z1", "z2"] },
+  ])
+
+  zone = Allowance([("zone", 1)])
+  zone_and_one = Allowance([("zone", 1)], members: 1)
+  Console.print("{reads.survival(layout, zone_and_one)}")  // survives
+  Console.print("{writes.survival(layout, zone_and_one)}")  // stopped by losing domain x and member y1
+  Console.print("{reads.more_members_survived(layout, zone)}")  // can lose 1 more
+  Console.print("{writes.more_domains_survived(layout, Allowance(), "zone")}")  // can lose 1 more
+
+  // Does every read still see the last write, if a zone comes back with its data wiped?
+  match reads.overlap_despite(writes, layout, zone) {
+    :always => Console.print("yes")
+    :separate(outage, readers, writers) =>
+      Console.print("no: {readers.join(" ")} and {writers.join(" ")} rely on {outage}")
+      // no: x1 x2 y1 and x1 x2 y2 z1 rely on domain x
+  }
+}
+```
+
+| On a rule | What it returns |
+|-|-|
+| `survival(layout, allowance)` | `:survives` if those not hit are enough after every allowed outage. Otherwise `:stopped(outage)`, with an allowed outage that has the fewest domains and single members, counted together. |
+| `more_domains_survived(layout, allowance, kind)`, `more_members_survived(layout, allowance)` | `:up_to(n)` if n can be added to that count with the rule still surviving, and no more. Or else `:already_stopped` if the allowance itself can stop it, or `:unlimited` if no number does. |
+| `overlap_despite(other, layout, allowance)` | `:always` if, after every allowed outage, any two sufficient groups share a member who wasn't hit. Otherwise `:separate(outage, first, second)`, with an allowed outage that hits all whom the two groups share. Neither group has a member to spare, and the outage needs each of its domains and members. |
+
+An outage has two sorted lists, `domains` and `members`, so a domain may have a member's name. Domains
+may be empty, nest or cross, and may list names that a rule doesn't mention, so one layout can serve
+all your rules. What an allowance leaves out is zero, and a count may exceed what exists.
+
+These panic: a negative count, two domains with one name, a kind given twice in an allowance, and
+asking about or allowing a kind that no domain has.
+
+A rule that's never met is stopped by the empty outage, and yet still overlaps every rule. And as with
+`overlap`, members who are fixed as present aren't counted as shared, and can't be hit.
 
 ## How large a rule can be
 There's no limit. `dual` is a single pass over the rule, and so is `accepts`, which looks through the
@@ -83,6 +135,24 @@ The last two are awkward. Each further member nearly doubles the time of one, an
 about triples that of the other. They aren't the only such rules. Take care beyond about 35 members
 wherever those with uneven weights also sit in sites or committees, whether in one rule or in two
 that you compare.
+
+These times are from bench/outages.stet. Each vote needs more than two thirds, except within a site of
+three, which needs two. One domain of each kind is allowed, and two members.
+
+| Rule and layout | Survival | How many more | Overlap with itself | The same, with 8 members |
+|-|-|-|-|-|
+| 45 servers in sites and racks, or 100 uneven weights in 25 parties | under 1 ms | 1 ms | under 1 ms | under 1 ms |
+| 1,000 servers in 10 sites and 100 racks | 10 ms | 0.5 s | 10 ms | 10 ms |
+| A vote of 50 sites of 3, with uneven weights | under 1 ms | 1 s | under 1 ms | 0.3 s |
+| A vote of 7 sites of 7, with 7 feeds that cross them | 4 ms | 10 ms | 0.1 s | under 1 ms |
+| The same, with 11 of each | 12 ms | 0.7 s | 30 ms | 27 s and 2 GB |
+| A vote of 45 uneven weights, and also of the same members' 15 sites | under 1 ms | 2 s | under 1 ms | 3 ms |
+
+So a single vote is practical up to about a thousand members, and nested votes up to about a hundred,
+or fifty if domains cross their sites. A question takes longest where the allowance is close to what
+the rule can bear, and asking how many more always goes there. The last two rows are awkward, as is
+any rule that's awkward above, and so is the overlap of several votes by uneven weight that share
+members. Domains that have none of a rule's members cost little.
 
 ## What's proved
 These hold for all rules and groups. They stop where a call runs out of memory or stack, they don't
@@ -104,19 +174,37 @@ say how long it takes, and they rely on what Stet's standard library claims of i
   are as short as any, and `implies` and `is_equivalent` are exact.
 - Every group that you're given, whether smallest, shortest, blocking or separate, is sorted and has
   no name twice. So its size is its number of members, and you can compare it with `==`.
-- The searches end and never panic, and no sum of weights overflows.
+- A rule is said to survive exactly when no allowed outage stops it. Otherwise the outage that's shown
+  is allowed and stops it, and no smaller allowed one does.
+- A rule that's said to survive n more survives any n more, and some n + 1 more stop it. The other two
+  answers are exact too.
+- Two rules are said to still overlap exactly when no allowed outage parts them. Otherwise the outage
+  is allowed and hits all whom the two groups share, and wouldn't without any one of its domains or
+  members. Each group is enough, has no member to spare, and is sorted with no name twice.
+- An outage that you're given names only the layout's domains, and both its lists are sorted, with no
+  name twice.
+- With nothing allowed, the count of single members agrees with `losses_survived`, and the overlap
+  verdict with `overlap`.
+- The searches end, and no sum of weights overflows. They never panic, except in the check for a kind
+  that no domain has.
 
 ## What's checked at run time
-A negative weight, count or threshold panics where it's given. Tests try each.
+A negative weight, count or threshold panics where it's given, and so do two domains with one name and
+a kind that's given twice. Each question about outages first checks its kinds, so it never answers for
+one that no domain has. Tests try each.
 
 ## What's only tested
 - That `members()` lists names in the order in which they first appear.
 - Just how a rule is simplified as it's built, and so which of the names that you gave it still
   mentions, such as those in a seat of weight 0. The proofs cover this only in part.
-- How a rule prints.
+- How rules and answers print.
+- That layouts, allowances and kinds with no mistake in them are accepted.
+- That repeats and strangers in a domain don't change which of several equally good outages is shown.
 - Speed, on drawn families of rules with far too many groups to try: weighted sites, head counts
-  beside sites or stakes, several ways to pass, and the same stakes in another unit.
+  beside sites or stakes, several ways to pass, and the same stakes in another unit. For outages,
+  they're racks under a head count, parties under stakes, and weighted sites.
 
 The tests also compare the answers with a plain model that tries every group of six people. Its
 rules are drawn at random, with weights from 0 to the largest Int, and with duals, substitutions and
-fixed members at any level.
+fixed members at any level. For outages, it tries every one that a drawn layout of up to five domains
+allows.
