@@ -26,11 +26,14 @@ None.
 11. With nothing allowed, the count of single members agrees with `losses_survived`, and the overlap
     verdict with `overlap`.
 12. A mistyped kind never passes as safe.
+13. If I ask for a count of some members, with a limit for a kind, the rule's smallest groups are
+    exactly the groups of that count of them that have no more than the limit from any one domain of
+    that kind.
 
 ## Other rules that a user would notice
 - A smallest sufficient group is one with nobody to spare, so they can differ in size.
 - A tie isn't a majority.
-- A member who is listed twice in a rule has two seats.
+- A member who is listed twice in a vote has two seats.
 - There's no limit on members or on work.
 - A rule that's never met overlaps every rule, whatever outages are allowed. The empty outage stops
   it.
@@ -52,3 +55,12 @@ None.
 - These are the caller's mistakes, and panic: a negative count in an allowance, two domains with one
   name (even of different kinds), a kind given twice in an allowance, and asking about or allowing a
   kind that no domain has (even with a count of 0, or of a rule that's already settled).
+- A group that's over a rule's limit for a domain isn't refused for that, by rule 2. Its extra members
+  just don't count, so three from one site and one from another meet "any 3, with no more than 2 from
+  one site".
+- A listed member who is in no domain of the limit's kind isn't limited. Domains of other kinds,
+  unlisted names and repeats within a domain play no part. The limit may be 0, or more than any domain
+  has. A count that can't be reached within the limit is never met.
+- In a rule with a limit, these are the caller's mistakes, and panic, even if the count is 0 or out of
+  reach, or the limit couldn't matter: a negative count or limit, a name that's listed twice, a kind
+  that no domain has, and a listed member who is in two domains of that kind.
