@@ -8,7 +8,7 @@ pub module
 
 must only panic explicitly
 
-part dual, membership, substitution, showing
+part dual, membership, substitution, showing, spread
 part implication, overlap, groups, losses, separate, shortcut, exchange, order
 part layout, breach, exposure, outage_overlap, survival, margin
 part proofs/breach, proofs/exposure

@@ -3,7 +3,7 @@ import quorum { Allowance, Domain, Layout, Rule, member }
 import sim
 import tasks
 
-fn panics(action: concurrent fn()) -> Bool {
+pub fn panics(action: concurrent fn()) -> Bool {
   sim.allow_panics(1)
   tasks.isolated(() => action()) catch stop {
     expect stop.reason is :panic
