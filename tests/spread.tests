@@ -1,6 +1,8 @@
 // Rules that count only so many members from any one domain.
 import quorum { Domain, Layout, Rule, all_of, at_least, member, members, spread_at_least }
+import random
 import ./layout { panics }
+import ./model { Plan, draw_spread, everyone, names_of }
 
 const five: List<Text> = ["a", "b", "c", "d", "e"]
 
@@ -64,6 +66,14 @@ test "other kinds, unlisted names and repeats play no part, and those in no part
   expect spread_at_least(3, names, layout, "party", limit: 1).minimal_groups()
     == [["ann", "cy", "di"], ["bob", "cy", "di"]]
   expect spread_at_least(2, names, layout, "party", limit: 0).minimal_groups() == [["cy", "di"]]
+}
+
+test "the smallest groups are just those of the count that keep within the limit" (seed: u64) {
+  var rng = random.new(seed)
+  spread = draw_spread(edit rng)
+  groups = List.filled_by(everyone + 1, group => group).filter(group => spread.is_exactly(group))
+  expect Plan.spread(spread).rule().minimal_groups()
+    == groups.map(group => names_of(group)).sorted()
 }
 
 test "a negative count or limit panics" {
