@@ -4,10 +4,10 @@ import quorum {
 }
 import random
 
-fn numbered(count: Size) -> List<Text> { List.filled_by(count, at => "node{at}") }
+pub fn numbered(count: Size) -> List<Text> { List.filled_by(count, at => "node{at}") }
 
 // Puts each run of `size` names in a domain.
-fn runs(kind: Str, names: [Text], size: Size) -> List<Domain> {
+pub fn runs(kind: Str, names: [Text], size: Size) -> List<Domain> {
   List.filled_by(names.size / size, at => Domain {
     name: "{kind}{at}",
     kind,
