@@ -14,27 +14,117 @@ pub fn spread_at_least(
   kind: Text,
   limit: Count,
 ) -> Rule {
+  claim every group: List<Text> {
+    meets(result, group) == (counted(group, names, layout.domains, kind, limit) >= count)
+  }
+
+  // It never returns after one of the caller's mistakes.
+  claim has_no_repeats(names) and has_kind(layout.domains, kind)
+  claim are_in_one_at_most(names, layout.domains, kind)
+
   if first_repeat(names) is some(name) { panic("{name} is listed twice") }
   layout.check_kind(kind)
 
   var places = List<Rule>(), placed = Set<Text>()
-  for domain in layout.domains {
+  for at, domain in layout.domains {
+    invariant every name in names {
+      homes(name, layout.domains[..at], kind) == Int(placed.has(name))
+    }
+
+    invariant every group: List<Text> {
+      places.count(place => meets(place, group))
+        == names.count(name => placed.has(name) and group.has(name))
+          - excess(group, names, layout.domains[..at], kind, limit)
+    }
+
     if domain.kind != kind { continue }
     inside = names.filter(name => domain.members.has(name))
     if inside.first_where(name => placed.has(name)) is some(name) {
       panic("{name} is in two domains of the kind {kind}")
     }
 
+    spec before = placed
     placed.extend(inside)
+    prove every group: List<Text> {
+      inside.count(name => group.has(name)) == count_from(domain, group, names)
+    }
+
+    prove every group: List<Text> {
+      names.count(name => placed.has(name) and group.has(name))
+        == names.count(name => before.has(name) and group.has(name))
+          + count_from(domain, group, names)
+    } by {
+      counts_add_up(
+        names,
+        name => placed.has(name) and group.has(name),
+        name => before.has(name) and group.has(name),
+        name => domain.members.has(name) and group.has(name),
+      )
+    }
+
     places.append(limited_places(inside, limit))
   }
 
-  at_least(count, places + members(names.filter(name => not placed.has(name))))
+  unlimited = names.filter(name => not placed.has(name))
+  prove every group: List<Text> {
+    names.count(name => placed.has(name) and group.has(name))
+        + unlimited.count(name => group.has(name))
+      == names.count(name => group.has(name))
+  }
+
+  at_least(count, places + members(unlimited))
 }
 
 // Returns rules of which a group meets one for each of these members that it has, up to the limit.
 fn limited_places(names: [Text], limit: Count) -> List<Rule> {
+  claim every group: List<Text> {
+    result.count(place => meets(place, group)) == min(names.count(name => group.has(name)), limit)
+  }
+
   rules = members(names)
   if names.size <= limit { return rules }
   List.filled_by(limit, at => at_least(at + 1, rules))
+}
+
+// How many of a group count: its listed members, less those who are over a domain's limit.
+pub spec fn counted(
+  group: [Text],
+  names: [Text],
+  domains: [Domain],
+  kind: Text,
+  limit: Int,
+) -> Int {
+  names.count(name => group.has(name)) - excess(group, names, domains, kind, limit)
+}
+
+pub spec fn excess(group: [Text], names: [Text], domains: [Domain], kind: Text, limit: Int) -> Int {
+  domains.sum(domain => if domain.kind == kind {
+    max(count_from(domain, group, names) - limit, 0)
+  } else {
+    0
+  })
+}
+
+// How many listed members a group has from this domain.
+pub spec fn count_from(domain: Domain, group: [Text], names: [Text]) -> Int {
+  names.count(name => domain.members.has(name) and group.has(name))
+}
+
+// How many domains of this kind a member is in.
+pub spec fn homes(name: Text, domains: [Domain], kind: Text) -> Int {
+  domains.count(domain => domain.kind == kind and domain.members.has(name))
+}
+
+pub spec fn are_in_one_at_most(names: [Text], domains: [Domain], kind: Text) -> Bool {
+  every name in names { homes(name, domains, kind) <= 1 }
+}
+
+proof fn counts_add_up(
+  names: [Text],
+  either: fn(Text) -> Bool,
+  first: fn(Text) -> Bool,
+  second: fn(Text) -> Bool,
+) {
+  require every name in names { Int(either(name)) == Int(first(name)) + Int(second(name)) }
+  claim names.count(either) == names.count(first) + names.count(second)
 }
