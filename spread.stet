@@ -15,7 +15,7 @@ pub fn spread_at_least(
   limit: Count,
 ) -> Rule {
   claim every group: List<Text> {
-    meets(result, group) == (counted(group, names, layout.domains, kind, limit) >= count)
+    meets(result, group) == (limited_count(group, names, layout.domains, kind, limit) >= count)
   }
 
   // It never returns after one of the caller's mistakes.
@@ -86,8 +86,75 @@ fn limited_places(names: [Text], limit: Count) -> List<Rule> {
   List.filled_by(limit, at => at_least(at + 1, rules))
 }
 
+// The smallest groups are exactly the groups of `count` listed members that keep within the limit.
+pub proof fn smallest_groups_are_spread(
+  count: Needed,
+  names: List<Text>,
+  layout: Layout,
+  kind: Text,
+  limit: Count,
+) {
+  claim if spread_at_least(count, names, layout, kind, limit) returns rule
+      and rule.minimal_groups() returns groups {
+    every group: List<Text> {
+      groups.has(group)
+        == (is_ascending(group)
+          and group.size == count
+          and is_within(group, names)
+          and keeps_limit(group, layout.domains, kind, limit))
+    }
+  }
+
+  if spread_at_least(count, names, layout, kind, limit) returns rule
+      and rule.minimal_groups() returns groups {
+    prove every group: List<Text> {
+      if is_ascending(group) {
+        is_minimal(rule, group)
+          == (group.size == count
+            and is_within(group, names)
+            and keeps_limit(group, layout.domains, kind, limit))
+      }
+    } by {
+      minimal_means_spread(rule, group, count, names, layout.domains, kind, limit)
+    }
+
+    each_minimal_group_is_listed(rule, groups)
+  }
+}
+
+// A group that meets the rule has all but `limit` of the count outside any one domain of the kind,
+// so a write that it confirmed outlives that domain if the count is over the limit.
+pub proof fn the_rest_are_elsewhere(
+  count: Needed,
+  names: List<Text>,
+  layout: Layout,
+  kind: Text,
+  limit: Count,
+  group: List<Text>,
+  domain: Domain,
+) {
+  require layout.domains.has(domain), domain.kind == kind
+  claim if spread_at_least(count, names, layout, kind, limit) returns rule and meets(rule, group) {
+    names.count(name => group.has(name) and not domain.members.has(name)) >= count - limit
+  }
+
+  counts_add_up(
+    names,
+    name => group.has(name),
+    name => group.has(name) and not domain.members.has(name),
+    name => domain.members.has(name) and group.has(name),
+  )
+}
+
+// Whether a group has no more than `limit` from any one domain of this kind.
+pub spec fn keeps_limit(group: [Text], domains: [Domain], kind: Text, limit: Int) -> Bool {
+  every domain in domains {
+    if domain.kind == kind { group.count(name => domain.members.has(name)) <= limit }
+  }
+}
+
 // How many of a group count: its listed members, less those who are over a domain's limit.
-pub spec fn counted(
+pub spec fn limited_count(
   group: [Text],
   names: [Text],
   domains: [Domain],
@@ -117,14 +184,4 @@ pub spec fn homes(name: Text, domains: [Domain], kind: Text) -> Int {
 
 pub spec fn are_in_one_at_most(names: [Text], domains: [Domain], kind: Text) -> Bool {
   every name in names { homes(name, domains, kind) <= 1 }
-}
-
-proof fn counts_add_up(
-  names: [Text],
-  either: fn(Text) -> Bool,
-  first: fn(Text) -> Bool,
-  second: fn(Text) -> Bool,
-) {
-  require every name in names { Int(either(name)) == Int(first(name)) + Int(second(name)) }
-  claim names.count(either) == names.count(first) + names.count(second)
 }
