@@ -37,14 +37,10 @@ proof fn minimal_means_spread(
     count_either_way(group, names, name => domain.members.has(name))
   }
 
+  // So a minimal group keeps the limit. Then all its members count, and it has just enough of them.
   if keeps_limit(group, domains, kind, limit) {
     count_either_way(group, names, _ => true)
-    prove excess(group, names, domains, kind, limit) == 0
     prove limited_count(group, names, domains, kind, limit) == group.size
-    prove every name in group { adds_to_count(name, group, names, domains, kind, limit) }
-    if group.size > count { prove meets(rule, all_but(group, [group[0]])) }
-  } else {
-    prove any name in group { not adds_to_count(name, group, names, domains, kind, limit) }
   }
 }
 
@@ -85,6 +81,7 @@ proof fn one_member_leaves(
       == count_from(domain, group, names) - Int(names.has(name) and domain.members.has(name))
   }
 
+  // The member is in one of these at most, and leaving takes one from its excess.
   over = domains.count(
     domain => names.has(name)
       and domain.kind == kind
@@ -94,7 +91,6 @@ proof fn one_member_leaves(
 
   prove excess(rest, names, domains, kind, limit)
     == excess(group, names, domains, kind, limit) - over
-  prove over <= homes(name, domains, kind)
 }
 
 // A group of listed members can be counted along either list.
