@@ -30,7 +30,8 @@ fn main() {
 ```
 
 demo/main.stet is a longer example. To ask whether a rule survives "any one site and one more
-server", see [Members who fail together](#members-who-fail-together).
+server", see [Members who fail together](#members-who-fail-together). For "any three, with no more
+than two from one site", see [No more than so many from one site](#no-more-than-so-many-from-one-site).
 
 ## The calls
 A member is a name, compared exactly. A group is a list of names, in which order, repeats and
@@ -42,6 +43,7 @@ strangers make no difference.
 | `all_of(rules)`, `any_of(rules)` | All of the rules are met, or any one is. |
 | `majority(rules)`, `at_least(count, rules)` | More than half of them are met, or at least `count`. |
 | `weighted_majority(seats)`, `weighted_at_least(needed, seats)` | The same, by weight. A seat is `Seat { weight: 3, rule: member("chair") }`. |
+| `spread_at_least(count, names, layout, kind, limit)` | The group has `count` of those members, counting no more than `limit` from any one domain of that kind. |
 | `:always_met`, `:never_met` | Always, or never. |
 
 | On a rule | What it returns |
@@ -117,6 +119,45 @@ asking about or allowing a kind that no domain has.
 A rule that's never met is stopped by the empty outage, and yet still overlaps every rule. And as with
 `overlap`, members who are fixed as present aren't counted as shared, and can't be hit.
 
+## No more than so many from one site
+`spread_at_least` takes a count, a list of names, a layout, a kind and a limit. Its smallest groups are
+those of that count of the listed members that have no more than the limit from any one domain of that
+kind. When a server moves, build the rule again from the new layout.
+
+```stet
+import me/quorum { Domain, Layout, all_of, member, spread_at_least }
+
+fn main() {
+  servers: List<Text> = ["a", "b", "c", "d", "e"]
+  layout = Layout([
+    Domain { name: "east", kind: "site", members: ["a", "b", "c"] },
+    Domain { name: "west", kind: "site", members: ["d"] },
+    Domain { name: "north", kind: "site", members: ["e"] },
+  ])
+
+  writes = spread_at_least(3, servers, layout, "site", limit: 2)
+  Console.print("{writes.accepts(["a", "b", "d"])}")  // true
+  Console.print("{writes.accepts(["a", "b", "c"])}")  // false
+  Console.print("{writes.accepts(["a", "b", "c", "d"])}")  // true
+  Console.print("{writes.minimal_groups().size}")  // 9
+  Console.print("{all_of([member("a"), writes]).losses_survived()}")  // up_to(0)
+}
+```
+
+A group may have more than the limit from one domain, but the extra members don't count. A listed
+member who is in no domain of the kind isn't limited. Domains of other kinds, names that you didn't
+list and repeats within a domain make no difference. The limit may be 0, or more than any domain has.
+If the count can't be reached within the limit, the rule is `:never_met`.
+
+These panic: a negative count or limit, a name that's listed twice, a kind that no domain has, and a
+listed member who is in two domains of that kind.
+
+The result is an ordinary rule, made of votes, and just how it prints isn't promised. With a limit of
+0, `members()` leaves out those who are in a domain of the kind.
+
+Take care with limits for two kinds. `all_of` two such rules lets each pick its own members from the
+group, so it doesn't say that the same `count` of them keep both limits.
+
 ## How large a rule can be
 There's no limit. `dual` is a single pass over the rule, and so is `accepts`, which looks through the
 group for each name. But the searches are exact, and on an awkward rule their time and memory grow
@@ -154,6 +195,26 @@ the rule can bear, and asking how many more always goes there. The last two rows
 any rule that's awkward above, and so is the overlap of several votes by uneven weight that share
 members. Domains that have none of a rule's members cost little.
 
+These times are from bench/spread.stet, for rules that `spread_at_least` builds. Each needs a majority
+of the servers. A blank wasn't timed there, and may take minutes and many gigabytes.
+
+| Servers | Limit | Survival | Overlap with itself | The same, needing one fewer | Losses | Overlap despite one member | How many more members, after a rack |
+|-|-|-|-|-|-|-|-|
+| 5 sites of 9 | 5 | under 1 ms | under 1 ms | 2 ms | 6 ms | 2 ms | 20 ms |
+| 3 sites of 15 | 10 | under 1 ms | under 1 ms | 4 ms | 30 ms | 4 ms | 0.6 s |
+| 10 sites of 10 | 6 | under 1 ms | under 1 ms | 20 ms | 0.15 s | 1 s | 30 s |
+| 10 sites of 20 | 12 | 3 ms | 4 ms | 0.3 s | 4 s and 1.3 GB | | |
+| 10 sites of 100 | 60 | 0.3 s | 2 s | | | | |
+
+So a rule with a limit is practical up to about fifty members for questions about outages, and about
+two hundred for overlap and losses. At three hundred, losses took 30 s and 11 GB. Its smallest groups
+can be as many as a majority's. Building it takes 6 ms for a thousand members, but it names each member
+of a domain that's over the limit `limit` times, so large domains with large limits cost most.
+
+Comparing two rules whose limits are for kinds that cross is awkward, so take care beyond about 35
+members. For 45 servers in sites, it takes up to 2 s against three feeds, and 25 s and 4 GB against
+nine.
+
 ## What's proved
 These hold for all rules and groups. They stop where a call runs out of memory or stack, they don't
 say how long it takes, and they rely on what Stet's standard library claims of its sets and sorts.
@@ -185,26 +246,31 @@ say how long it takes, and they rely on what Stet's standard library claims of i
   name twice.
 - With nothing allowed, the count of single members agrees with `losses_survived`, and the overlap
   verdict with `overlap`.
+- The smallest groups of a rule from `spread_at_least` are exactly the groups of that count of the
+  listed members that have no more than the limit from any one domain of the kind. Any group that
+  meets it has at least the count, less the limit, of those members outside each such domain.
 - The searches end, and no sum of weights overflows. They never panic, except in the check for a kind
   that no domain has.
 
 ## What's checked at run time
 A negative weight, count or threshold panics where it's given, and so do two domains with one name and
 a kind that's given twice. Each question about outages first checks its kinds, so it never answers for
-one that no domain has. Tests try each.
+one that no domain has. `spread_at_least` checks for each of its mistakes, even where the rule would be
+settled. Tests try each.
 
 ## What's only tested
 - That `members()` lists names in the order in which they first appear.
 - Just how a rule is simplified as it's built, and so which of the names that you gave it still
   mentions, such as those in a seat of weight 0. The proofs cover this only in part.
 - How rules and answers print.
-- That layouts, allowances and kinds with no mistake in them are accepted.
+- That layouts, allowances, kinds and calls of `spread_at_least` with no mistake in them are accepted.
 - That repeats and strangers in a domain don't change which of several equally good outages is shown.
 - Speed, on drawn families of rules with far too many groups to try: weighted sites, head counts
   beside sites or stakes, several ways to pass, and the same stakes in another unit. For outages,
-  they're racks under a head count, parties under stakes, and weighted sites.
+  they're racks under a head count, parties under stakes, and weighted sites. With a limit, they're
+  uneven sites in any order.
 
 The tests also compare the answers with a plain model that tries every group of six people. Its
-rules are drawn at random, with weights from 0 to the largest Int, and with duals, substitutions and
-fixed members at any level. For outages, it tries every one that a drawn layout of up to five domains
-allows.
+rules are drawn at random, with weights from 0 to the largest Int, and with limits, duals,
+substitutions and fixed members at any level. For outages, it tries every one that a drawn layout of up
+to five domains allows.

@@ -76,6 +76,7 @@ pub fn spread_at_least(
 }
 
 // Returns rules of which a group meets one for each of these members that it has, up to the limit.
+// The first is met by any one of them, the second by any two, and so on.
 fn limited_places(names: [Text], limit: Count) -> List<Rule> {
   claim every group: List<Text> {
     result.count(place => meets(place, group)) == min(names.count(name => group.has(name)), limit)
