@@ -216,8 +216,9 @@ members. For 45 servers in sites, it takes up to 2 s against three feeds, and 25
 nine.
 
 ## What's proved
-These hold for all rules and groups. They stop where a call runs out of memory or stack, they don't
-say how long it takes, and they rely on what Stet's standard library claims of its sets and sorts.
+These hold for all rules, groups and layouts. They don't say how long a call takes, or that it won't run
+out of memory or stack. They take your layout as you wrote it, so they don't catch a mistyped member or
+kind in a domain. And they rely on what Stet's standard library claims of its sets and sorts.
 - Each way of building, substituting and fixing gives a rule that's met just as the tables say, and
   `accepts` gives that answer.
 - Substituting or fixing names that a rule doesn't mention gives a rule that's `==` to it.
@@ -225,32 +226,37 @@ say how long it takes, and they rely on what Stet's standard library claims of i
 - Adding members never makes a sufficient group insufficient.
 - The dual accepts exactly the groups whose loss stops the rule, and taking it twice gives a rule
   that's `==` to the original.
-- Two rules are said to always overlap exactly when they do. Otherwise the two groups that are shown
-  are each enough, share nobody and have no member to spare.
+- Two rules are said to always overlap exactly when any group that meets one shares a member with any
+  that meets the other. Otherwise the two groups that are shown are each enough, share nobody and have
+  no member to spare. A rule that's never met passes this check, and the one despite outages too.
 - A majority, weighted or not, always overlaps itself if each of its seats does.
 - Each of the smallest groups is enough and has no member to spare, and every sufficient group
   contains one. None is listed twice. The shortest come first, and those of one size are sorted.
 - Two rules have `==` lists of smallest groups exactly when they accept the same groups.
-- A rule that's said to survive n losses survives any n, and some n + 1 stop it. The shortest groups
-  are as short as any, and `implies` and `is_equivalent` are exact.
+- A rule that's said to survive n losses survives any n, and some n + 1 stop it.
+- `shortest_group()` meets the rule, and `shortest_blocking_group()` blocks it, with the fewest members
+  that can.
+- `implies` and `is_equivalent` always give the right answer.
 - Every group that you're given, whether smallest, shortest, blocking or separate, is sorted and has
   no name twice. So its size is its number of members, and you can compare it with `==`.
 - A rule is said to survive exactly when no allowed outage stops it. Otherwise the outage that's shown
-  is allowed and stops it, and no smaller allowed one does.
-- A rule that's said to survive n more survives any n more, and some n + 1 more stop it. The other two
-  answers are exact too.
-- Two rules are said to still overlap exactly when no allowed outage parts them. Otherwise the outage
-  is allowed and hits all whom the two groups share, and wouldn't without any one of its domains or
-  members. Each group is enough, has no member to spare, and is sorted with no name twice.
+  is allowed and stops it, with the fewest domains and single members that can.
+- A rule that's said to survive n more domains or members survives any n more, and some n + 1 more stop
+  it. `:already_stopped` and `:unlimited` are given only when they're true.
+- Two rules are said to still overlap exactly when, after any allowed outage, their sufficient groups
+  always share a member who wasn't hit. Otherwise you're shown two sufficient groups, and an allowed
+  outage that hits everyone they share. Neither group has a member to spare, and the outage needs each
+  of its domains and members.
 - An outage that you're given names only the layout's domains, and both its lists are sorted, with no
   name twice.
-- With nothing allowed, the count of single members agrees with `losses_survived`, and the overlap
-  verdict with `overlap`.
-- The smallest groups of a rule from `spread_at_least` are exactly the groups of that count of the
-  listed members that have no more than the limit from any one domain of the kind. Any group that
-  meets it has at least the count, less the limit, of those members outside each such domain.
-- The searches end, and no sum of weights overflows. They never panic, except in the check for a kind
-  that no domain has.
+- With an allowance of nothing, `more_members_survived` agrees with `losses_survived`, and
+  `overlap_despite` says `:always` exactly when `overlap` does.
+- The smallest groups of a rule from `spread_at_least` are exactly the groups of `count` listed members
+  that have no more than `limit` from any one domain of the kind.
+- A group that meets such a rule has at least `count - limit` listed members outside any one domain of
+  the kind.
+- No sum of weights overflows. Given enough time, memory and stack, each search ends, and doesn't panic
+  except in the check for a kind that no domain has.
 
 ## What's checked at run time
 A negative weight, count or threshold panics where it's given, and so do two domains with one name and
