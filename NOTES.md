@@ -25,10 +25,13 @@ None.
 10. If I'm told n more, the rule survives any n more, and some n + 1 more stop it.
 11. With nothing allowed, the count of single members agrees with `losses_survived`, and the overlap
     verdict with `overlap`.
-12. A mistyped kind never passes as safe.
+12. If I ask about, allow or limit a kind that no domain has, I get a panic and never an answer. The
+    layout itself is taken as I wrote it, so a mistyped kind or member in a domain can pass as safe.
 13. If I ask for a count of some members, with a limit for a kind, the rule's smallest groups are
     exactly the groups of that count of them that have no more than the limit from any one domain of
     that kind.
+14. The names that I'm told are in no domain of a kind are exactly those of my names that no domain of
+    that kind lists. They're sorted, with no name twice.
 
 ## Other rules that a user would notice
 - A smallest sufficient group is one with nobody to spare, so they can differ in size.
@@ -54,7 +57,7 @@ None.
 - What an allowance leaves out is zero, and a count may exceed what exists.
 - These are the caller's mistakes, and panic: a negative count in an allowance, two domains with one
   name (even of different kinds), a kind given twice in an allowance, and asking about or allowing a
-  kind that no domain has (even with a count of 0, or of a rule that's already settled).
+  kind that no domain has (even with a count of 0, of a rule that's already settled, or for no names).
 - A group that's over a rule's limit for a domain isn't refused for that, by rule 2. Its extra members
   just don't count, so three from one site and one from another meet "any 3, with no more than 2 from
   one site".
