@@ -86,6 +86,10 @@ fn main() {
     Domain { name: "z", kind: "zone", members: ["z1", "z2"] },
   ])
 
+  // A slip in the layout would pass as safe, so first check that it has every copy in a zone.
+  unplaced = layout.unplaced(writes.members() + reads.members(), "zone")
+  if not unplaced.is_empty() { panic("in no zone: {unplaced.join(" ")}") }
+
   zone = Allowance([("zone", 1)])
   zone_and_one = Allowance([("zone", 1)], members: 1)
   Console.print("{reads.survival(layout, zone_and_one)}")  // survives
@@ -112,6 +116,15 @@ fn main() {
 An outage has two sorted lists, `domains` and `members`, so a domain may have a member's name. Domains
 may be empty, nest or cross, and may list names that a rule doesn't mention, so one layout can serve
 all your rules. What an allowance leaves out is zero, and a count may exceed what exists.
+
+A layout is taken as you wrote it, since a member may rightly be in no domain. So if you type a zone's
+kind as "Zone", or x1 as "X1", losing a zone doesn't hit x1, and a rule can wrongly seem to survive.
+`layout.unplaced(names, kind)` returns those of the names that no domain of that kind lists, sorted,
+with none twice. Check it for each kind that you allow or limit.
+
+That check only finds a member who is left in no domain of the kind. It can't catch a member who is in
+the wrong domain, one site that's written as two, or a slip in one domain when another of that kind also
+lists the member. Nor does it see names that you don't pass, or report a stray name in a domain.
 
 These panic: a negative count, two domains with one name, a kind given twice in an allowance, and
 asking about or allowing a kind that no domain has.
@@ -247,6 +260,8 @@ kind in a domain. And they rely on what Stet's standard library claims of its se
   always share a member who wasn't hit. Otherwise you're shown two sufficient groups, and an allowed
   outage that hits everyone they share. Neither group has a member to spare, and the outage needs each
   of its domains and members.
+- `unplaced` returns exactly those of your names that no domain of the kind lists, sorted, with none
+  twice.
 - An outage that you're given names only the layout's domains, and both its lists are sorted, with no
   name twice.
 - With an allowance of nothing, `more_members_survived` agrees with `losses_survived`, and
@@ -260,8 +275,8 @@ kind in a domain. And they rely on what Stet's standard library claims of its se
 
 ## What's checked at run time
 A negative weight, count or threshold panics where it's given, and so do two domains with one name and
-a kind that's given twice. Each question about outages first checks its kinds, so it never answers for
-one that no domain has. `spread_at_least` checks for each of its mistakes, even where the rule would be
+a kind that's given twice. `unplaced` and each question about outages first check their kinds, so they
+never answer for one that no domain has. `spread_at_least` checks for each of its mistakes, even where the rule would be
 settled. Tests try each.
 
 ## What's only tested

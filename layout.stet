@@ -20,6 +20,30 @@ pub fn Layout.new(take domains: List<Domain> = []) -> Layout {
   Layout { domains }
 }
 
+// Returns those of the names that no domain of this kind lists, sorted, with none twice. A slip in
+// a domain's kind or members leaves someone unplaced, where the questions about outages would just
+// take them to be out of harm's way. Panics if no domain is of this kind.
+pub fn Layout.unplaced(self, names: [Text], kind: Text) -> List<Text> {
+  claim every name: Text {
+    result.has(name) == (names.has(name) and not is_placed(name, @domains, kind))
+  }
+
+  claim is_ascending(result)
+  claim has_kind(@domains, kind)
+  claim terminates
+  claim never panics except [Layout.check_kind]
+
+  @check_kind(kind)
+  var placed = Set<Text>()
+  for at, domain in @domains {
+    invariant every name: Text { placed.has(name) == is_placed(name, @domains[..at], kind) }
+
+    if domain.kind == kind { placed.extend(domain.members) }
+  }
+
+  sorted_once(names.filter(name => not placed.has(name)))
+}
+
 pub type Count = Int where it >= 0
 
 // At most how many domains of each kind an outage has, and how many single members besides.
@@ -74,7 +98,7 @@ fn Allowance.with_count(self, counted: Counted, count: Count) -> Allowance {
   Allowance { domains, members: @members }
 }
 
-// A mistyped kind would allow nothing, and so pass as safe.
+// A mistyped kind in an allowance would allow nothing, and so pass as safe.
 fn Layout.check_kinds(self, allowance: Allowance) {
   claim has_kinds(@domains, allowance)
 
@@ -115,6 +139,10 @@ fn first_repeat(names: [Text]) -> Text? {
 
 pub spec fn have_own_names(domains: [Domain]) -> Bool {
   domains.all_distinct(domain => domain.name)
+}
+
+pub spec fn is_placed(name: Text, domains: [Domain], kind: Text) -> Bool {
+  any domain in domains { domain.kind == kind and domain.members.has(name) }
 }
 
 pub spec fn is_hit(domains: [Domain], outage: Outage, name: Text) -> Bool {

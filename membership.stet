@@ -36,6 +36,14 @@ fn collect_members(rule: Rule, edit names: Set<Text>) {
   }
 }
 
+fn sorted_once(names: [Text]) -> List<Text> {
+  claim is_ascending(result) and every name: Text { result.has(name) == names.has(name) }
+
+  var sorted = names.sorted()
+  sorted.dedup()
+  sorted
+}
+
 pub spec fn mentions(rule: Rule, name: Text) -> Bool {
   match rule {
     :always_met | :never_met => false
