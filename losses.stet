@@ -57,6 +57,9 @@ type ShortestSearch { order: List<Text>, known: Map<Rule, List<Text>?> = Map() }
 // Each shared member who's fixed out of turn can double the search.
 const few_shared_members = 8
 
+// A rule with no more members than this is soon searched, however awkward it is.
+const few_members = 16
+
 // allow(deep-input): Each call fixes a member or enters a seat, so the rule's size limits the depth.
 fn ShortestSearch.find(edit self, rule: Rule) -> List<Text>? {
   proved require has_all_members(@order, rule)
@@ -76,19 +79,24 @@ fn ShortestSearch.find(edit self, rule: Rule) -> List<Text>? {
   shared = shared_members(vote)
   best = if shared.is_empty() {
     @find_by_seats(vote)
-  } else {
+  } else if shared.size <= few_shared_members {
     // If only a few members tie the seats together, fixing those first soon parts them.
-    first = @order.first_where(name => shared.size <= few_shared_members and shared.has(name))
+    first = @order.first_where(name => shared.has(name))
     @find_by_member(rule, first else next_member(rule, @order))
+  } else if vote.is_any() and vote.seats.all(seat => is_easy(seat.rule)) {
+    @find_by_seats(vote)
+  } else {
+    @find_by_member(rule, next_member(rule, @order))
   }
 
   @known[rule] = best
   best
 }
 
-// Answers for each seat alone, which is enough if they share no members.
+// Answers for each seat alone, which is enough if they share no members, or if any one will do.
 fn ShortestSearch.find_by_seats(edit self, vote: Vote) -> List<Text>? {
-  proved require has_all_members(@order, :vote(vote)) and are_separate(vote.seats)
+  proved require has_all_members(@order, :vote(vote))
+  proved require are_separate(vote.seats) or vote.is_any()
   claim is_shortest(:vote(vote), result)
   claim terminates
   decreases (mention_count(:vote(vote)), 0)
@@ -102,7 +110,30 @@ fn ShortestSearch.find_by_seats(edit self, vote: Vote) -> List<Text>? {
     groups.push(@find(seat.rule) else panic("a seat that isn't settled can be met"))
   }
 
-  join_shortest(vote, groups)
+  if vote.is_any() { pick_shortest(vote, groups) } else { join_shortest(vote, groups) }
+}
+
+// Picks the shortest of `groups`, which has a shortest group for each seat.
+fn pick_shortest(vote: Vote, groups: [List<Text>]) -> List<Text>? {
+  proved require vote.is_any() and groups.size == vote.seats.size
+  proved require every at, seat in vote.seats { is_shortest(seat.rule, groups[at]) }
+  claim is_shortest(:vote(vote), result)
+
+  at = try groups.find_min_by(group => group.size)
+  prove every group: List<Text> {
+    meets(:vote(vote), group) == any seat in vote.seats { meets(seat.rule, group) }
+  }
+
+  copy groups[at]
+}
+
+// Whether a rule's shortest group is sure to be found soon. A seat that isn't easy is better searched
+// along with the others, since a short group for one of those cuts its search short.
+fn is_easy(rule: Rule) -> Bool {
+  :vote(vote) = rule else return true
+  comes_apart = vote.is_any() or shared_members(vote).size <= few_shared_members
+  if comes_apart and vote.seats.all(seat => is_easy(seat.rule)) { return true }
+  rule.member_set().size <= few_members
 }
 
 // Tries the groups that have this member, and those that don't.
