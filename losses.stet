@@ -127,8 +127,8 @@ fn pick_shortest(vote: Vote, groups: [List<Text>]) -> List<Text>? {
   copy groups[at]
 }
 
-// Whether a rule's shortest group is sure to be found soon. A seat that isn't easy is better searched
-// along with the others, since a short group for one of those cuts its search short.
+// Whether a rule's shortest group is sure to be found soon. A seat that isn't easy is better
+// searched along with the others, since a short group for one of those cuts its search short.
 fn is_easy(rule: Rule) -> Bool {
   :vote(vote) = rule else return true
   comes_apart = vote.is_any() or shared_members(vote).size <= few_shared_members

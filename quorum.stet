@@ -11,7 +11,7 @@ must only panic explicitly
 part dual, membership, substitution, showing, spread
 part implication, overlap, groups, losses, separate, shortcut, exchange, order
 part layout, breach, exposure, outage_overlap, survival, margin
-part proofs/breach, proofs/exposure, proofs/spread
+part proofs/breach, proofs/exposure, proofs/spread, proofs/survival
 
 // A rule is a plain value. `==` compares how two rules are written.
 pub type Rule = always_met | never_met | member(Text) | vote(Vote)

@@ -107,7 +107,6 @@ test "a drawn store can lose as much more as its weakest shard can" (seed: u64) 
 }
 
 test "so can a store of 500 shards, placed with no regard to its racks and sites" {
-  set_time_limit(120s)
   var rng = random.new(1)
   fleet = servers(300)
   shards = List.filled_by(500, _ => majority(members(shuffled(edit rng, fleet)[..15])))
