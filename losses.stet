@@ -85,6 +85,8 @@ fn ShortestSearch.find(edit self, rule: Rule) -> List<Text>? {
     @find_by_member(rule, first else next_member(rule, @order))
   } else if vote.is_any() and vote.seats.all(seat => is_easy(seat.rule)) {
     @find_by_seats(vote)
+  } else if shortest_by_pools(vote) is some(group) {
+    group
   } else {
     @find_by_member(rule, next_member(rule, @order))
   }
@@ -133,7 +135,24 @@ fn is_easy(rule: Rule) -> Bool {
   :vote(vote) = rule else return true
   comes_apart = vote.is_any() or shared_members(vote).size <= few_shared_members
   if comes_apart and vote.seats.all(seat => is_easy(seat.rule)) { return true }
-  rule.member_set().size <= few_members
+  rule.member_set().size <= few_members or shortest_by_pools(vote) is not none
+}
+
+// Returns a shortest group for a vote whose members fall into pools, as in a rule with a limit.
+fn shortest_by_pools(vote: Vote) -> List<Text>? {
+  claim if result is not none { is_shortest(:vote(vote), result) }
+
+  rule = Rule.vote(vote)
+  names = rule.members()
+  heads = names.map(name => Seat { weight: 1, rule: member(name) })
+  cheapest = try cheapest_by_pools(vote, heads)
+  prove every other: List<Text> { support(heads, other) <= other.size } by {
+    prove support(heads, other) == head_count(names, other)
+    pigeonhole(names.filter(name => other.has(name)), name => name, other)
+  }
+
+  group = cheapest.group.keys()
+  if group.size <= cheapest.cost and rule.accepts(group) { group } else { none }
 }
 
 // Tries the groups that have this member, and those that don't.
