@@ -90,6 +90,15 @@ fn CounterexampleSearch.find(edit self, premise: Rule, goal: Rule) -> List<Text>
     return group
   }
 
+  // If the members fall into pools, the group that does least for the goal settles the matter.
+  if premise is :vote(given)
+      and goal is :vote(wanted)
+      and cheapest_by_pools(given, wanted.seats) is some(cheapest) {
+    if cheapest.cost >= wanted.needed { return none }
+    group = premise.members().filter(name => cheapest.group.has(name))
+    if premise.accepts(group) and not goal.accepts(group) { return group }
+  }
+
   pair = (copy premise, copy goal)
   if @cleared.has(pair) { return none }
 

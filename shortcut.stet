@@ -28,6 +28,15 @@ fn implies_within(premise: Rule, goal: Rule, levels: Size) -> Bool {
 
   if premise is :never_met or goal is :always_met { return true }
   if premise is :member(name) and goal is :member(other) { return name == other }
+
+  // Pools give an exact answer, but a few seats are compared sooner one by one.
+  if premise is :vote(given)
+      and goal is :vote(wanted)
+      and max(given.seats.size, wanted.seats.size) > most_cases
+      and cheapest_by_pools(given, wanted.seats) is some(cheapest) {
+    return cheapest.cost >= wanted.needed
+  }
+
   lower = max(levels - 1, 0)
   if premise is :vote(given)
       and goal is :vote(wanted)
