@@ -13,7 +13,7 @@ pub fn Rule.minimal_groups(self) -> List<List<Text>> {
   claim never panics except ["deep recursion", "deep values"]
 
   var search = GroupSearch { order: search_order(self) }
-  found = search.find(self)
+  found = @expanded_groups() else search.find(self)
   var groups = found.map(group => group.sorted())
   prove every at, group in groups { is_minimal(self, group) } by {
     order_is_ignored(self, found[at], group)

@@ -10,9 +10,9 @@ must only panic explicitly
 
 part dual, membership, substitution, showing, spread
 part implication, overlap, groups, losses, separate, shortcut, exchange, order
-part pools
+part expansion, pools
 part layout, breach, exposure, outage_overlap, survival, margin
-part proofs/breach, proofs/exposure, proofs/pools, proofs/spread, proofs/survival
+part proofs/breach, proofs/expansion, proofs/exposure, proofs/pools, proofs/spread, proofs/survival
 
 // A rule is a plain value. `==` compares how two rules are written.
 pub type Rule = always_met | never_met | member(Text) | vote(Vote)

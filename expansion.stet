@@ -1,0 +1,168 @@
+// Listing a rule's smallest groups by multiplying its seats out, if that gives few enough.
+//
+// A search that fixes one member at a time is slow on a rule that's written group by group, since
+// each choice leaves a different list. Multiplying out just reads the groups back.
+part of quorum
+
+// An expansion may have this many more groups than its rule has mentions of members. Its groups are
+// compared pair by pair, so beyond that a search is usually quicker.
+const spare_groups = 4096.0
+
+// A group for some of a vote's seats, and the weight that it still lacks.
+type Draft { names: List<Text>, missing: i128 }
+
+// Returns the smallest groups, unless multiplying out gives too many.
+fn Rule.expanded_groups(self) -> List<List<Text>>? {
+  claim if result is some(groups) {
+    are_minimal_groups(self, groups) and are_all_different(groups)
+  }
+
+  (_, mentions) = tally_size(self)
+  groups = try expand(self, mentions + spare_groups)
+  smallest = drop_supersets(groups)
+  proof the_innermost_are_minimal(self, groups, smallest)
+  smallest
+}
+
+// Returns sufficient groups, of which every other contains one, unless there are over `most`.
+// allow(deep-input): Each call enters a seat, so it goes no deeper than the rule is nested.
+fn expand(rule: Rule, most: F64) -> List<List<Text>>? {
+  claim if result is some(groups) { is_expansion(rule, groups) }
+  claim terminates
+
+  vote = match rule {
+    :never_met => return []
+    :always_met => return [[]]
+    :member(name) => return [[name]]
+    :vote(own) => own
+  }
+
+  var groups = List<List<Text>>()
+  var drafts: List<Draft> = [Draft { names: [], missing: vote.needed }]
+  var later = total_weight(vote.seats)
+  for at, seat in vote.seats {
+    invariant later == vote.seats[at..].sum(own => own.weight)
+    invariant are_open(drafts)
+    invariant are_enough(rule, groups) and are_earned(drafts, vote, at)
+    invariant every enough: List<Text> {
+      if meets(rule, enough) {
+        has_one_within(groups, enough) or has_a_start(drafts, vote, at, enough)
+      }
+    }
+
+    own = try expand(seat.rule, most)
+    if F64(drafts.size) * F64(own.size) > most { return none }
+    later -= seat.weight
+    spec before = drafts
+    grown = add_seat(drafts, seat.weight, own, later)
+    proof a_seat_is_added(vote, at, own, later, before, grown)
+    proof finished_drafts_are_enough(vote, at + 1, grown)
+    drafts = move_finished(grown, edit groups)
+    if F64(groups.size + drafts.size) > most { return none }
+  }
+
+  groups
+}
+
+// Joins each draft to each of a seat's groups. A draft also goes on without the seat, if the
+// `later` seats have the weight that it lacks.
+fn add_seat(
+  take drafts: List<Draft>,
+  weight: Weight,
+  groups: [List<Text>],
+  later: i128,
+) -> List<Draft> {
+  proved require are_open(drafts)
+  claim are_grown(old drafts, weight, groups, later, result)
+
+  var grown = List<Draft>()
+  for at, draft in take drafts {
+    invariant are_grown((old drafts)[..at], weight, groups, later, grown)
+
+    if draft.missing <= later { grown.push(draft) }
+
+    // With a single group, the draft needn't be copied, which matters if it's long.
+    if groups is [only] {
+      grown.push(draft.joined(only, weight))
+    } else {
+      grown.append(groups.map(group => draft.joined(group, weight)))
+    }
+  }
+
+  grown
+}
+
+fn Draft.joined(take self, group: [Text], weight: Weight) -> Draft {
+  proved require @missing >= 1
+  claim is_joined(old self, group, weight, result)
+
+  @names.extend(group)
+  @missing -= weight
+  self
+}
+
+// Adds the drafts that lack nothing to `groups`, and returns the others.
+fn move_finished(take drafts: List<Draft>, edit groups: List<List<Text>>) -> List<Draft> {
+  claim result == (old drafts).filter(draft => draft.missing > 0)
+  claim groups
+    == old groups + (old drafts).filter(draft => draft.missing <= 0).map(draft => draft.names)
+
+  var open = List<Draft>()
+  for draft in take drafts {
+    if draft.missing > 0 { open.push(draft) } else { groups.push(draft.names) }
+  }
+
+  open
+}
+
+// Returns the groups that contain no other, once each and with no name twice.
+fn drop_supersets(groups: [List<Text>]) -> List<List<Text>> {
+  claim are_innermost(result, groups)
+
+  tidy = tidied(groups)
+  var kept = List<List<Text>>()
+  for at, group in tidy {
+    invariant every own in kept { tidy[..at].has(own) }
+    invariant every i in 0..at { has_one_within(kept, tidy[i]) }
+    invariant are_shortest_first(kept) and are_apart(kept)
+
+    prove every other in kept { is_ascending(other) and comes_before(other, group) }
+    if contains_a_shorter_one(group, kept) { continue }
+    proof a_later_group_is_apart(kept, group)
+    kept.push(group)
+  }
+
+  prove every group in tidy { has_one_within(kept, group) }
+  prove every group in groups { has_one_within(kept, group) } by {
+    prove has_one_within(tidy, group)
+  }
+
+  kept
+}
+
+fn contains_a_shorter_one(group: [Text], others: [List<Text>]) -> Bool {
+  proved require are_shortest_first(others)
+  claim result == any other in others { other.size < group.size and is_within(other, group) }
+
+  names = Set.of(group)
+  shorter = others[..others.partition_point(other => other.size < group.size)]
+  shorter.any(other => other.all(name => names.has(name)))
+}
+
+// Sorts each group and the list of them, and drops the repeats from both.
+fn tidied(groups: [List<Text>]) -> List<List<Text>> {
+  claim are_shortest_first(result)
+  claim every own in result { is_ascending(own) and has_one_within(groups, own) }
+  claim every group in groups { has_one_within(result, group) }
+
+  sorted = groups.map(group => sorted_once(group))
+  prove every at, group in groups {
+    is_within(sorted[at], group) and is_within(group, sorted[at])
+  }
+
+  var tidy = Set.of(sorted).into_list()
+  sort_shortest_first(edit tidy)
+  prove every own in sorted { tidy.has(own) }
+  prove every own in tidy { sorted.has(own) }
+  tidy
+}
