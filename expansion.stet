@@ -8,61 +8,72 @@ part of quorum
 // compared pair by pair, so beyond that a search is usually quicker.
 const spare_groups = 4096.0
 
+// Every sufficient group contains one of these. If `is_exact`, each of them is sufficient too.
+type Expansion { groups: List<List<Text>>, is_exact: Bool }
+
 // A group for some of a vote's seats, and the weight that it still lacks.
 type Draft { names: List<Text>, missing: i128 }
 
-// Returns the smallest groups, unless multiplying out gives too many.
+// Returns the smallest groups, unless they depend on a part of the rule that has too many.
 fn Rule.expanded_groups(self) -> List<List<Text>>? {
   claim if result is some(groups) {
     are_minimal_groups(self, groups) and are_all_different(groups)
   }
 
   (_, mentions) = tally_size(self)
-  groups = try expand(self, mentions + spare_groups)
-  smallest = drop_supersets(groups)
-  proof the_innermost_are_minimal(self, groups, smallest)
-  smallest
+  Expansion { groups, is_exact } = expand(self, mentions + spare_groups)
+
+  // If these are enough even without the parts that were taken as met, those parts never mattered.
+  if not is_exact and not groups.all(group => @accepts(group)) { return none }
+  proof groups_that_are_apart_are_minimal(self, groups)
+  groups
 }
 
-// Returns sufficient groups, of which every other contains one, unless there are over `most`.
+// Any part of the rule that would take it over `most` groups is taken as met.
 // allow(deep-input): Each call enters a seat, so it goes no deeper than the rule is nested.
-fn expand(rule: Rule, most: F64) -> List<List<Text>>? {
-  claim if result is some(groups) { is_expansion(rule, groups) }
+fn expand(rule: Rule, most: F64) -> Expansion {
+  claim is_expansion(rule, result) and are_reduced(result.groups)
   claim terminates
 
   vote = match rule {
-    :never_met => return []
-    :always_met => return [[]]
-    :member(name) => return [[name]]
+    :never_met => return Expansion { groups: [], is_exact: true }
+    :always_met => return Expansion { groups: [[]], is_exact: true }
+    :member(name) => return Expansion { groups: [[name]], is_exact: true }
     :vote(own) => own
   }
 
-  var groups = List<List<Text>>()
+  var groups = List<List<Text>>(), is_exact = true
   var drafts: List<Draft> = [Draft { names: [], missing: vote.needed }]
   var later = total_weight(vote.seats)
   for at, seat in vote.seats {
     invariant later == vote.seats[at..].sum(own => own.weight)
     invariant are_open(drafts)
-    invariant are_enough(rule, groups) and are_earned(drafts, vote, at)
+    invariant if is_exact { are_enough(rule, groups) and are_earned(drafts, vote, at) }
     invariant every enough: List<Text> {
       if meets(rule, enough) {
         has_one_within(groups, enough) or has_a_start(drafts, vote, at, enough)
       }
     }
 
-    own = try expand(seat.rule, most)
-    if F64(drafts.size) * F64(own.size) > most { return none }
+    var own = expand(seat.rule, most)
+    if F64(drafts.size) * F64(own.groups.size) > most { own = taken_as_met() }
+    is_exact = is_exact and own.is_exact
     later -= seat.weight
     spec before = drafts
-    grown = add_seat(drafts, seat.weight, own, later)
+    grown = add_seat(drafts, seat.weight, own.groups, later)
     proof a_seat_is_added(vote, at, own, later, before, grown)
     proof finished_drafts_are_enough(vote, at + 1, grown)
     drafts = move_finished(grown, edit groups)
-    if F64(groups.size + drafts.size) > most { return none }
+    if F64(groups.size + drafts.size) > most { return taken_as_met() }
   }
 
-  groups
+  // Spare groups are dropped at each level, since they would multiply at the next.
+  smallest = drop_supersets(groups)
+  proof the_innermost_will_do(rule, groups, smallest)
+  Expansion { groups: smallest, is_exact }
 }
+
+fn taken_as_met() -> Expansion { Expansion { groups: [[]], is_exact: false } }
 
 // Joins each draft to each of a seat's groups. A draft also goes on without the seat, if the
 // `later` seats have the weight that it lacks.

@@ -16,8 +16,8 @@ spec fn covers(groups: [List<Text>], rule: Rule) -> Bool {
   }
 }
 
-spec fn is_expansion(rule: Rule, groups: [List<Text>]) -> Bool {
-  covers(groups, rule) and are_enough(rule, groups)
+spec fn is_expansion(rule: Rule, expansion: Expansion) -> Bool {
+  covers(expansion.groups, rule) and if expansion.is_exact { are_enough(rule, expansion.groups) }
 }
 
 spec fn are_open(drafts: [Draft]) -> Bool {
@@ -67,23 +67,23 @@ spec fn are_grown(
 proof fn a_seat_is_added(
   vote: Vote,
   at: Int,
-  own: [List<Text>],
+  own: Expansion,
   later: Int,
   drafts: [Draft],
   grown: [Draft],
 ) {
   require 0 <= at < vote.seats.size, is_expansion(vote.seats[at].rule, own)
   require later == vote.seats[at + 1..].sum(seat => seat.weight)
-  require are_grown(drafts, vote.seats[at].weight, own, later, grown)
-  claim if are_earned(drafts, vote, at) { are_earned(grown, vote, at + 1) }
+  require are_grown(drafts, vote.seats[at].weight, own.groups, later, grown)
+  claim if own.is_exact and are_earned(drafts, vote, at) { are_earned(grown, vote, at + 1) }
   claim every enough: List<Text> {
     if has_a_start(drafts, vote, at, enough) { has_a_start(grown, vote, at + 1, enough) }
   }
 
   seat = vote.seats[at]
-  if are_earned(drafts, vote, at) {
+  if own.is_exact and are_earned(drafts, vote, at) {
     prove every draft in drafts {
-      every group in own {
+      every group in own.groups {
         support(vote.seats[..at + 1], draft.names + group) + draft.missing - seat.weight
           >= vote.needed
       }
@@ -120,10 +120,14 @@ spec fn are_apart(groups: [List<Text>]) -> Bool {
   }
 }
 
+spec fn are_reduced(groups: [List<Text>]) -> Bool {
+  are_apart(groups) and every group in groups { has_no_repeats(group) }
+}
+
 // Whether `inner` has those of the groups that contain no other, once each and with no name twice.
 spec fn are_innermost(inner: [List<Text>], groups: [List<Text>]) -> Bool {
-  are_apart(inner)
-    and (every own in inner { has_no_repeats(own) and has_one_within(groups, own) })
+  are_reduced(inner)
+    and (every own in inner { has_one_within(groups, own) })
     and every group in groups { has_one_within(inner, group) }
 }
 
@@ -149,12 +153,11 @@ proof fn only_shorter_fit_within(group: [Text], larger: [Text]) {
   }
 }
 
-proof fn the_innermost_are_minimal(rule: Rule, groups: [List<Text>], inner: [List<Text>]) {
+proof fn the_innermost_will_do(rule: Rule, groups: [List<Text>], inner: [List<Text>]) {
   require covers(groups, rule), are_innermost(inner, groups)
-  require are_enough(rule, groups)
-  claim are_minimal_groups(rule, inner) and are_all_different(inner)
+  claim covers(inner, rule)
+  claim if are_enough(rule, groups) { are_enough(rule, inner) }
 
-  prove covers(inner, rule)
   prove every own in inner {
     every group in groups {
       if meets(rule, group) and is_within(group, own) { meets(rule, own) }
@@ -162,8 +165,13 @@ proof fn the_innermost_are_minimal(rule: Rule, groups: [List<Text>], inner: [Lis
   } by {
     more_is_enough(rule, group, own)
   }
+}
 
-  prove every own in inner {
-    every name in own { not has_one_within(inner, all_but(own, [name])) }
+proof fn groups_that_are_apart_are_minimal(rule: Rule, groups: [List<Text>]) {
+  require covers(groups, rule), are_enough(rule, groups), are_reduced(groups)
+  claim are_minimal_groups(rule, groups) and are_all_different(groups)
+
+  prove every group in groups {
+    every name in group { not has_one_within(groups, all_but(group, [name])) }
   }
 }
