@@ -54,6 +54,14 @@ fn GroupSearch.find(edit self, rule: Rule) -> List<List<Text>> {
   name = next_member(rule, @order)
   (if_present, if_absent) = rule.split(name)
   without = @find(if_absent)
+  if is_plainly_needless(if_present, if_absent) {
+    prove every group: List<Text> { meets(rule, group) == meets(if_absent, group) } by {
+      more_is_enough(rule, all_but(group, [name]), group)
+    }
+
+    return without
+  }
+
   rests = @find(if_present)
 
   // The groups that do without this member are still minimal for the whole rule.
@@ -92,6 +100,17 @@ fn GroupSearch.find(edit self, rule: Rule) -> List<List<Text>> {
 
   @known[rule] = groups
   groups
+}
+
+// If this returns true, the member that a rule was split on makes no difference to it. Searching
+// both halves would then find the same groups twice, and a vote of such members doubles that each
+// time.
+fn is_plainly_needless(if_present: Rule, if_absent: Rule) -> Bool {
+  claim if result { entails(if_present, if_absent) }
+
+  // Comparing two long lists of seats takes longer than the search.
+  if if_absent is :vote(vote) and vote.seats.size > most_cases { return false }
+  plainly_implies(if_present, if_absent)
 }
 
 // Whether these groups are each minimal, and every sufficient group contains one of them.
