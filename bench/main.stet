@@ -19,6 +19,24 @@ fn cross(side: Size) -> Rule {
   all_of([any_of(rows), any_of(columns)])
 }
 
+// The same rule as `cross`, written out group by group.
+fn written_cross(side: Size) -> Rule {
+  any_of(cross(side).minimal_groups().map(group => all_of(members(group))))
+}
+
+// Groups of 10 to 30 members, drawn from a hundred.
+fn drawn_list(count: Size) -> Rule {
+  var rng = random.new(1), everyone = numbered(100, at => "node{at}")
+  any_of(List.filled_by(count, _ => {
+    rng.shuffle(edit everyone)
+    all_of(everyone[..rng.between(10, 30)])
+  }))
+}
+
+fn all_but(spare: Size, count: Size) -> Rule {
+  quorum.at_least(count - spare, numbered(count, at => "node{at}"))
+}
+
 fn stakes(count: Size) -> List<Seat> {
   var rng = random.new(1)
   numbered(count, at => "holder{at}").map(rule => Seat { weight: 1 + rng.below(1 << 40), rule })
@@ -32,12 +50,17 @@ fn weighted_sites(count: Size) -> Rule {
   }))
 }
 
-// A majority of the stakes and a majority of sites of three, both made up of the same members.
-fn stakes_and_sites(count: Size) -> Rule {
+// A majority of the stakes, and a majority of sites of three that are made up of the same members.
+fn by_stake_and_by_site(count: Size) -> List<Rule> {
   seats = stakes(3 * count)
   by_site =
     List.filled_by(count, site => majority(List.filled_by(3, at => seats[3 * site + at].rule)))
-  all_of([quorum.weighted_majority(seats), majority(by_site)])
+  [quorum.weighted_majority(seats), majority(by_site)]
+}
+
+fn chair_alone(holders: Size) -> Rule {
+  chair = quorum.member("chair")
+  any_of([chair, all_of([chair, quorum.weighted_majority(stakes(holders))])])
 }
 
 // Two separate groups meet this only if the stakes can be split exactly in half.
@@ -68,8 +91,20 @@ fn main() {
   time_checks("A majority of 100 uneven stakes", quorum.weighted_majority(stakes(100)))
   time_checks("A majority of 100 sites of 3, with uneven stakes", weighted_sites(100))
   time_checks("A row and a column of a 7 by 7 grid", cross(7))
+  time_checks("The same, written out as its 49 groups", written_cross(7))
   time_checks("Half of 24 uneven stakes", half_of_the_stakes(24))
-  time_checks("A majority of 36 uneven stakes, and of their 12 sites", stakes_and_sites(12))
+  time_checks(
+    "A majority of 36 uneven stakes, and of their 12 sites",
+    all_of(by_stake_and_by_site(12)),
+  )
+  time_checks(
+    "A majority of 33 uneven stakes, or of their 11 sites",
+    any_of(by_stake_and_by_site(11)),
+  )
   time_groups("A majority of 21", cluster(21))
-  time_groups("A row and a column of a 7 by 7 grid", cross(7))
+  time_groups("A row and a column of a 20 by 20 grid, written out", written_cross(20))
+  time_groups("A list of 5,000 drawn groups", drawn_list(5000))
+  time_groups("Any 999 of 1,000", all_but(1, 1000))
+  time_groups("Any 98 of 100", all_but(2, 100))
+  time_groups("The chair, or the chair and a majority of 100 uneven stakes", chair_alone(100))
 }

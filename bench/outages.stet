@@ -78,6 +78,18 @@ fn time_stakes_and_sites(count: Size) {
   time_questions("{3 * count} uneven stakes, and their {count} sites", rule, sites)
 }
 
+// Each shard has its copies in racks of its own.
+fn time_shards(count: Size, copies: Size, fleet: Size) {
+  var rng = random.new(1), racks = runs("rack", numbered(fleet), 4)
+  store = all_of(List.filled_by(count, _ => {
+    rng.shuffle(edit racks)
+    quorum.majority(members(racks[..copies].map(rack => rack.members[rng.below(4)])))
+  }))
+
+  time_questions("{count} shards of {copies} on {fleet} servers", store, racks)
+  time("losses survived", () => "{store.losses_survived()}")
+}
+
 fn main() {
   time_servers(45, 9, 3)
   time_servers(1000, 100, 10)
@@ -91,4 +103,5 @@ fn main() {
   time_feeds(11)
   time_weighted_sites(50)
   time_stakes_and_sites(15)
+  time_shards(1000, copies: 9, fleet: 200)
 }

@@ -36,11 +36,14 @@ fn time_questions(sites: Size, per_site: Size, limit: Size) {
   site_and_one = Allowance([("site", 1)], members: 1)
   time("survives a site and a member", () => "{rule.survival(layout, site_and_one) is :survives}")
   time("overlaps itself", () => "{rule.always_overlaps(rule)}")
+
+  plain = quorum.majority(quorum.members(servers.reversed()))
+  time("overlaps a plain majority", () => "{plain.always_overlaps(rule)}")
+  time("losses survived", () => "{rule.losses_survived()}")
   if servers.size > 200 { return }
 
   fewer = spread_at_least(count - 1, servers, layout, "site", limit)
-  time("and with one fewer", () => "{fewer.always_overlaps(fewer)}")
-  time("losses survived", () => "{rule.losses_survived()}")
+  time("needing one fewer, overlaps itself", () => "{fewer.always_overlaps(fewer)}")
   if servers.size > 100 { return }
 
   one = Allowance(members: 1)
@@ -56,7 +59,9 @@ fn time_questions(sites: Size, per_site: Size, limit: Size) {
 fn main() {
   time_questions(5, 9, limit: 5)
   time_questions(3, 15, limit: 10)
+  time_questions(2, 25, limit: 20)
   time_questions(10, 10, limit: 6)
   time_questions(10, 20, limit: 12)
+  time_questions(2, 100, limit: 60)
   time_questions(10, 100, limit: 60)
 }
