@@ -36,10 +36,7 @@ None.
 ## Other rules that a user would notice
 - A smallest sufficient group is one with nobody to spare, so they can differ in size.
 - A tie isn't a majority.
-- A member who is listed twice in a vote has two seats.
 - There's no limit on members or on work.
-- A rule that's never met overlaps every rule, whatever outages are allowed. The empty outage stops
-  it.
 - A vote that needs more weight or rules than it has, however many more, isn't an error. It is
   never met.
 - A negative weight, count or threshold is the caller's mistake, and panics.
@@ -47,8 +44,6 @@ None.
 - A rule is simplified as it's built. A settled seat is dropped, a settled vote becomes `:always_met`
   or `:never_met`, and a vote of one seat becomes that seat's rule. So `members()` may leave out a
   name that was given.
-- Substituting or fixing a name that the rule doesn't mention changes nothing. That includes a member
-  who has already been fixed.
 - Where several groups or outages are equally good as an answer, the same question always gets the
   same one, but which one isn't promised.
 - Domains may be empty, nest or cross, even within a kind, and a member may be in none. A domain is

@@ -59,14 +59,26 @@ strangers make no difference.
 | `overlap(other)` | `:always`, or `:separate(first, second)` with two sufficient groups that share nobody. `always_overlaps(other)` gives just a Bool. |
 | `implies(other)`, `is_equivalent(other)` | Whether every group that meets this rule meets the other, or the two accept the same groups. `==` only compares how they're written. |
 
-A rule that's never met overlaps every rule, since it has no group to show. So check
-`losses_survived()` too before you rely on a rule.
-
-Members who are fixed as present are no longer part of the rule, so `overlap` doesn't count them as
-shared. Check it before you fix them.
-
 Rules, overlaps and the answers below can all be printed, as in `"{reads.overlap(writes)}"`. Names
 print just as they are, even with commas in them, so the text is only for people to read.
+
+## Take care
+Each of these can make a rule look safer than it is, and none of them panics.
+- **A rule that's never met overlaps every rule,** whatever outages are allowed, since it has no group
+  to show. A limit that puts the count out of reach gives such a rule. So check `losses_survived()` too
+  before you rely on an overlap.
+- **A member who is fixed as present can't be lost.** They're no longer part of the rule, so no outage
+  hits them, and `overlap` doesn't count them as shared. "The chair, and a majority of a, b and c"
+  survives no loss, but with the chair present it survives one. Ask before you fix anyone as present.
+- **Fixing or substituting a name that the rule doesn't mention changes nothing.** That includes a
+  member who has already been fixed. So `with_absent(["B"])` leaves b up. Check names against
+  `members()`.
+- **A member who is listed twice in a vote has two seats.** So a and b are enough for
+  `at_least(3, members(["a", "b", "b", "c"]))`, though `members()` lists b once. Drop the repeats when
+  you join two lists.
+- **Limits for two kinds each pick their own members.** `all_of` two rules from `spread_at_least`
+  doesn't say that the same `count` members of a group keep both limits.
+- **A layout is taken as you wrote it.** Check it with `unplaced`, as the next example does.
 
 ## Members who fail together
 A `Layout` lists domains, such as sites, racks or parties. An `Outage` is some domains and some single
@@ -129,8 +141,7 @@ lists the member. Nor does it see names that you don't pass, or report a stray n
 These panic: a negative count, two domains with one name, a kind given twice in an allowance, and
 asking about or allowing a kind that no domain has.
 
-A rule that's never met is stopped by the empty outage, and yet still overlaps every rule. And as with
-`overlap`, members who are fixed as present aren't counted as shared, and can't be hit.
+A rule that's never met is stopped by the empty outage.
 
 ## No more than so many from one site
 `spread_at_least` takes a count, a list of names, a layout, a kind and a limit. Its smallest groups are
@@ -167,9 +178,6 @@ listed member who is in two domains of that kind.
 
 The result is an ordinary rule, made of votes, and just how it prints isn't promised. With a limit of
 0, `members()` leaves out those who are in a domain of the kind.
-
-Take care with limits for two kinds. `all_of` two such rules lets each pick its own members from the
-group, so it doesn't say that the same `count` of them keep both limits.
 
 ## How large a rule can be
 There's no limit. `dual` is a single pass over the rule, and so is `accepts`, which looks through the
