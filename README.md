@@ -185,56 +185,84 @@ group for each name. But the searches are exact, and on an awkward rule their ti
 exponentially, so don't run them on rules from someone you don't trust. These times are from
 bench/main.stet.
 
-| Rule | Overlap with itself | Losses | Smallest groups |
-|-|-|-|-|
-| A majority of 21 | | | 1 s and 0.8 GB, for 352,716 |
-| A majority of 101, 11 sites of 11, or 100 members or sites with uneven weights | under 1 ms | under 1 ms | too many to list |
-| A row and a column of a 7 by 7 grid | under 1 ms | 80 ms | 0.1 s, for 49 |
-| Exactly half of 24 large, uneven weights | 0.7 s | under 1 ms | |
-| A majority of 36 uneven weights, and also of the same members' 12 sites | under 1 ms | 3 s | |
+| Rule | Overlap with itself | Losses |
+|-|-|-|
+| A majority of 101, 11 sites of 11, or 100 members or sites with uneven weights | under 1 ms | under 1 ms |
+| Any row and any column of a 7 by 7 grid | under 1 ms | under 1 ms |
+| A majority of 36 uneven weights, and also of the same members' 12 sites | under 1 ms | under 1 ms |
+| A majority of 33 uneven weights, or else of the same members' 11 sites | under 1 ms | 2 s |
+| Exactly half of 24 large, uneven weights | 1 s | under 1 ms |
+| That grid's rule, written out as its 49 groups | 0.4 s | 3 s and 0.5 GB |
 
-The last two are awkward. Each further member nearly doubles the time of one, and each further site
-about triples that of the other. They aren't the only such rules. Take care beyond about 35 members
-wherever those with uneven weights also sit in sites or committees, whether in one rule or in two
-that you compare.
+The last three are awkward, and a few more members multiply their times. They aren't the only such
+rules. Take care beyond about 30 members in these cases:
+- Those with uneven weights also sit in sites or committees, whether in one rule or in two that you
+  compare.
+- You ask about the losses, outages or overlap of a rule that's written out as a list of overlapping
+  groups. Losses took 2 s for 50 drawn groups of 30 members, and had no answer in 8 s for 100 groups of
+  40 members, or a thousand groups of 25. The 81 groups of a 9 by 9 grid use up the memory. Where you
+  can, write such a rule by its parts, as "any row, and any column".
+- Many votes share members, and the question can't be answered by one of them alone. The losses of a
+  store that needs every shard are quick, but its shortest group isn't, and nor are the losses of one
+  that needs most of its shards.
+
+| Rule | Smallest groups | Time to list them |
+|-|-|-|
+| The chair, or the chair and a majority of 100 uneven weights | 1 | 1 ms |
+| A row and a column of a 20 by 20 grid, written out | 400 | 5 ms |
+| Any 999 of 1,000 | 1,000 | 0.2 s and 0.1 GB |
+| Any 98 of 100 | 4,950 | 2 s and 0.5 GB |
+| A list of 5,000 drawn groups, of 10 to 30 members each | 4,999 | 0.2 s |
+| A majority of 21 | 352,716 | 2 s and 0.8 GB |
+
+So a written list is practical up to about ten thousand groups. Groups that are few but long are
+practical up to about two thousand groups of two thousand members, as any 1,999 of 2,000 take 1 s and
+0.5 GB. Past about four thousand groups, long ones cost far more, and any 148 of 150 take over 2 GB.
 
 These times are from bench/outages.stet. Each vote needs more than two thirds, except within a site of
-three, which needs two. One domain of each kind is allowed, and two members.
+three or a shard, which needs a majority. One domain of each kind is allowed, and two members.
 
 | Rule and layout | Survival | How many more | Overlap with itself | The same, with 8 members |
 |-|-|-|-|-|
-| 45 servers in sites and racks, or 100 uneven weights in 25 parties | under 1 ms | 1 ms | under 1 ms | under 1 ms |
-| 1,000 servers in 10 sites and 100 racks | 10 ms | 0.5 s | 10 ms | 10 ms |
-| A vote of 50 sites of 3, with uneven weights | under 1 ms | 1 s | under 1 ms | 0.3 s |
-| A vote of 7 sites of 7, with 7 feeds that cross them | 4 ms | 10 ms | 0.1 s | under 1 ms |
-| The same, with 11 of each | 12 ms | 0.7 s | 30 ms | 27 s and 2 GB |
-| A vote of 45 uneven weights, and also of the same members' 15 sites | under 1 ms | 2 s | under 1 ms | 3 ms |
+| 45 servers in sites and racks, or 100 uneven weights in 25 parties | under 1 ms | 2 ms | under 1 ms | 1 ms |
+| 1,000 servers in 10 sites and 100 racks | 20 ms | 1 s | 20 ms | 20 ms |
+| All of 1,000 shards of nine, on 200 servers in 50 racks | 20 ms | 40 ms | 1.5 s | 30 ms |
+| A vote of 50 sites of 3, with uneven weights | under 1 ms | 1 s | under 1 ms | 0.4 s |
+| A vote of 45 uneven weights, and also of the same members' 15 sites | under 1 ms | 1 ms | under 1 ms | 3 ms |
+| A vote of 7 sites of 7, with 7 feeds that cross them | 6 ms | 20 ms | 0.2 s | 1 ms |
+| The same, with 11 of each | 25 ms | 1.5 s | 60 ms | 45 s and 2 GB |
 
-So a single vote is practical up to about a thousand members, and nested votes up to about a hundred,
-or fifty if domains cross their sites. A question takes longest where the allowance is close to what
-the rule can bear, and asking how many more always goes there. The last two rows are awkward, as is
-any rule that's awkward above, and so is the overlap of several votes by uneven weight that share
-members. Domains that have none of a rule's members cost little.
+So a single vote is practical up to about a thousand members, and a vote of separate sites up to about
+a hundred, or fifty if domains cross the sites. For losses, survival and how many more, a store that
+needs every shard is practical with thousands of shards, if each is a single vote or has up to 16
+servers. A question takes longest where the allowance is close to what the rule can bear, and asking how
+many more always goes there. The last row is awkward, as is any rule that's awkward above, and so is the
+overlap of several votes by uneven weight that share members. Domains that have none of a rule's members
+cost little.
 
 These times are from bench/spread.stet, for rules that `spread_at_least` builds. Each needs a majority
 of the servers. A blank wasn't timed there, and may take minutes and many gigabytes.
 
-| Servers | Limit | Survival | Overlap with itself | The same, needing one fewer | Losses | Overlap despite one member | How many more members, after a rack |
+| Servers | Limit | Survival | Losses | Overlap with itself or a plain majority | With itself, needing one fewer | Overlap despite one member | How many more members, after a rack |
 |-|-|-|-|-|-|-|-|
-| 5 sites of 9 | 5 | under 1 ms | under 1 ms | 2 ms | 6 ms | 2 ms | 20 ms |
-| 3 sites of 15 | 10 | under 1 ms | under 1 ms | 4 ms | 30 ms | 4 ms | 0.6 s |
-| 10 sites of 10 | 6 | under 1 ms | under 1 ms | 20 ms | 0.15 s | 1 s | 30 s |
-| 10 sites of 20 | 12 | 3 ms | 4 ms | 0.3 s | 4 s and 1.3 GB | | |
-| 10 sites of 100 | 60 | 0.3 s | 2 s | | | | |
+| 5 sites of 9 | 5 | under 1 ms | under 1 ms | under 1 ms | under 1 ms | 5 ms | 30 ms |
+| 3 sites of 15 | 10 | under 1 ms | under 1 ms | under 1 ms | 1 ms | 10 ms | 0.2 s |
+| 2 sites of 25 | 20 | 1 ms | under 1 ms | under 1 ms | 2 ms | 0.5 s | 0.7 s |
+| 10 sites of 10 | 6 | 1 ms | under 1 ms | under 1 ms | 5 ms | 4 s | 5 s |
+| 10 sites of 20 | 12 | 5 ms | 1 ms | under 1 ms | 50 ms | | |
+| 2 sites of 100 | 60 | 40 ms | 4 ms | 3 ms | 0.3 s | | |
+| 10 sites of 100 | 60 | 0.6 s | 30 ms | 12 ms | | | |
 
-So a rule with a limit is practical up to about fifty members for questions about outages, and about
-two hundred for overlap and losses. At three hundred, losses took 30 s and 11 GB. Its smallest groups
-can be as many as a majority's. Building it takes 6 ms for a thousand members, but it names each member
-of a domain that's over the limit `limit` times, so large domains with large limits cost most.
+So a rule with a limit is practical up to about fifty members for questions about outages, and a
+thousand for losses. Its overlap with a plain count, or with a limit or majorities on the same sites, is
+practical up to about three hundred. Beyond that, it's only slow to show two separate groups, which took
+30 s for a thousand. Its smallest groups can be as many as a majority's. Building it takes 7 ms for a
+thousand members, but it names each member of a domain that's over the limit `limit` times, so large
+domains with large limits cost most.
 
-Comparing two rules whose limits are for kinds that cross is awkward, so take care beyond about 35
-members. For 45 servers in sites, it takes up to 2 s against three feeds, and 25 s and 4 GB against
-nine.
+Comparing it with a vote by uneven weights is awkward, and so is comparing two rules whose limits are for
+kinds that cross, so take care beyond about 30 members. For 45 servers in sites, it takes up to 5 s
+against three feeds, and far longer against nine.
 
 ## What's proved
 These hold for all rules, groups and layouts. They don't say how long a call takes, or that it won't run
@@ -296,8 +324,9 @@ settled. Tests try each.
 - That repeats and strangers in a domain don't change which of several equally good outages is shown.
 - Speed, on drawn families of rules with far too many groups to try: weighted sites, head counts
   beside sites or stakes, several ways to pass, and the same stakes in another unit. For outages,
-  they're racks under a head count, parties under stakes, and weighted sites. With a limit, they're
-  uneven sites in any order.
+  they're racks under a head count, parties under stakes, weighted sites and stores of shards. With a
+  limit, they're uneven sites in any order, against a plain count or another limit. For smallest groups,
+  they're written lists, and rules with a huge part that never matters.
 
 The tests also compare the answers with a plain model that tries every group of six people. Its
 rules are drawn at random, with weights from 0 to the largest Int, and with limits, duals,
