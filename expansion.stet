@@ -25,7 +25,6 @@ fn Rule.expanded_groups(self) -> List<List<Text>>? {
 
   // If these are enough even without the parts that were taken as met, those parts never mattered.
   if not is_exact and not groups.all(group => @accepts(group)) { return none }
-  proof groups_that_are_apart_are_minimal(self, groups)
   groups
 }
 
@@ -87,9 +86,7 @@ fn add_seat(
   claim are_grown(old drafts, weight, groups, later, result)
 
   var grown = List<Draft>()
-  for at, draft in take drafts {
-    invariant are_grown((old drafts)[..at], weight, groups, later, grown)
-
+  for draft in take drafts {
     if draft.missing <= later { grown.push(draft) }
 
     // With a single group, the draft needn't be copied, which matters if it's long.
@@ -134,10 +131,11 @@ fn drop_supersets(groups: [List<Text>]) -> List<List<Text>> {
   var kept = List<List<Text>>()
   for at, group in tidy {
     invariant every own in kept { tidy[..at].has(own) }
+
+    // Each group so far contains one that was kept, and none of those contains another.
     invariant every i in 0..at { has_one_within(kept, tidy[i]) }
     invariant are_shortest_first(kept) and are_apart(kept)
 
-    prove every other in kept { is_ascending(other) and comes_before(other, group) }
     if contains_a_shorter_one(group, kept) { continue }
     proof a_later_group_is_apart(kept, group)
     kept.push(group)

@@ -54,13 +54,7 @@ fn GroupSearch.find(edit self, rule: Rule) -> List<List<Text>> {
   name = next_member(rule, @order)
   (if_present, if_absent) = rule.split(name)
   without = @find(if_absent)
-  if is_plainly_needless(if_present, if_absent) {
-    prove every group: List<Text> { meets(rule, group) == meets(if_absent, group) } by {
-      more_is_enough(rule, all_but(group, [name]), group)
-    }
-
-    return without
-  }
+  if is_plainly_needless(if_present, if_absent) { return without }
 
   rests = @find(if_present)
 

@@ -122,10 +122,6 @@ fn pick_shortest(vote: Vote, groups: [List<Text>]) -> List<Text>? {
   claim is_shortest(:vote(vote), result)
 
   at = try groups.find_min_by(group => group.size)
-  prove every group: List<Text> {
-    meets(:vote(vote), group) == any seat in vote.seats { meets(seat.rule, group) }
-  }
-
   copy groups[at]
 }
 
@@ -147,7 +143,6 @@ fn shortest_by_pools(vote: Vote) -> List<Text>? {
   heads = names.map(name => Seat { weight: 1, rule: member(name) })
   cheapest = try cheapest_by_pools(vote, heads)
   prove every other: List<Text> { support(heads, other) <= other.size } by {
-    prove support(heads, other) == head_count(names, other)
     pigeonhole(names.filter(name => other.has(name)), name => name, other)
   }
 

@@ -83,10 +83,7 @@ fn best_gain(choices: [Choice], earlier: [i128], budget: Size) -> i128 {
   claim result == 0 or any gain in earlier { 0 <= result <= gain + Size.largest() }
 
   var best: i128 = 0
-  for at, choice in choices {
-    invariant is_best(best, choices[..at], earlier, budget)
-    invariant best == 0 or any gain in earlier { 0 <= best <= gain + Size.largest() }
-
+  for choice in choices {
     if choice.cost <= budget {
       best = max(best, earlier[budget - choice.cost] + choice.gain)
     }
@@ -204,6 +201,5 @@ fn steps_of_members(names: [Text], pools: [Pool]) -> List<Step>? {
   sorted = names.sorted()
   if pooled != sorted { return none }
   prove every group: List<Text> { head_count(pooled, group) == head_count(before, group) }
-  prove every group: List<Text> { head_count(sorted, group) == head_count(names, group) }
   steps
 }

@@ -74,7 +74,6 @@ fn Rule.find_stoppage(self, layout: Layout, budget: Budget) -> Outage? {
 
     found = seat.rule.find_stoppage(near, budget)
     if found is not none {
-      proof a_seat_stops_them_all(vote, at, near.domains, budget, found)
       proof far_domains_are_ignored(self, layout.domains, near.domains, names, budget, found)
       return found
     }

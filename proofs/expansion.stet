@@ -92,24 +92,11 @@ proof fn a_seat_is_added(
       more_is_enough(seat.rule, group, draft.names + group)
     }
   }
-
-  prove every enough: List<Text> {
-    if has_a_start(drafts, vote, at, enough) { has_a_start(grown, vote, at + 1, enough) }
-  } by {
-    prove support(vote.seats[at + 1..], enough) <= later
-    cases meets(seat.rule, enough)
-  }
 }
 
 proof fn finished_drafts_are_enough(vote: Vote, at: Int, drafts: [Draft]) {
   claim if are_earned(drafts, vote, at) {
     every draft in drafts { draft.missing > 0 or meets(:vote(vote), draft.names) }
-  }
-
-  if are_earned(drafts, vote, at) {
-    prove every draft in drafts {
-      support(vote.seats, draft.names) >= support(vote.seats[..at], draft.names)
-    }
   }
 }
 
@@ -139,7 +126,6 @@ proof fn a_later_group_is_apart(groups: [List<Text>], group: List<Text>) {
 
   prove every other in groups { not is_within(other, group) and not is_within(group, other) } by {
     only_shorter_fit_within(other, group)
-    only_shorter_fit_within(group, other)
   }
 }
 
@@ -164,14 +150,5 @@ proof fn the_innermost_will_do(rule: Rule, groups: [List<Text>], inner: [List<Te
     }
   } by {
     more_is_enough(rule, group, own)
-  }
-}
-
-proof fn groups_that_are_apart_are_minimal(rule: Rule, groups: [List<Text>]) {
-  require covers(groups, rule), are_enough(rule, groups), are_reduced(groups)
-  claim are_minimal_groups(rule, groups) and are_all_different(groups)
-
-  prove every group in groups {
-    every name in group { not has_one_within(groups, all_but(group, [name])) }
   }
 }

@@ -65,6 +65,8 @@ proof fn a_pool_joins(
   } by {
     one_more_pool(gains, pools, at, group)
     one_more_pool(costs, pools, at, group)
+
+    // The group makes one of the choices, and the rest of its cost limits its earlier gain.
     choice = choices[head_count(pools[at], group)]
     prove steps_met(gains, pools, at, group) <= row[budget - choice.cost]
   }
