@@ -14,6 +14,19 @@ test "an odd majority is its own dual, and half can block an even one" {
   expect majority(four).dual() == at_least(2, four)
 }
 
+test "a council is blocked by any of its five permanent members, or by seven of the other ten" {
+  permanent = List.filled_by(5, at => "permanent{at}")
+  others = List.filled_by(10, at => "other{at}")
+  council = all_of([all_of(members(permanent)), at_least(9, members(permanent + others))])
+  expect council.minimal_groups().size == 210
+  expect council.always_overlaps(council) and council.losses_survived() == :up_to(0)
+
+  blockers = council.dual().minimal_groups()
+  expect blockers.size == 125
+  for at, name in permanent { expect blockers[at] == [name] }
+  expect blockers[5..] == at_least(7, members(others)).minimal_groups()
+}
+
 test "the dual accepts a group exactly when the rest aren't enough" (seed: u64) {
   var rng = random.new(seed)
   plan = draw_plan(edit rng)

@@ -1,5 +1,7 @@
 // Rules that count only so many members from any one domain.
-import quorum { Domain, Layout, Rule, all_of, at_least, member, members, spread_at_least }
+import quorum {
+  Allowance, Domain, Layout, Rule, all_of, at_least, member, members, spread_at_least,
+}
 import random
 import ./layout { panics }
 import ./model { Plan, draw_spread, everyone, names_of }
@@ -53,6 +55,48 @@ test "with a count of 0, the empty group is enough" {
 
 test "a member whom an outer rule needs also counts toward their site's limit" {
   expect all_of([member("a"), of_five(3, limit: 1)]).minimal_groups() == [["a", "d", "e"]]
+}
+
+test "any three with two from each site survive one loss, and are blocked by d and e, or by three" {
+  rule = of_five(3, limit: 2)
+  expect rule.losses_survived() == :up_to(1)
+  expect rule.dual().minimal_groups() == [
+    ["d", "e"],
+    ["a", "b", "c"],
+    ["a", "b", "d"],
+    ["a", "b", "e"],
+    ["a", "c", "d"],
+    ["a", "c", "e"],
+    ["b", "c", "d"],
+    ["b", "c", "e"],
+  ]
+}
+
+test "a rule with a limit can have members fixed or substituted" {
+  expect of_five(3, limit: 2).with_absent(["d"]).minimal_groups()
+    == [["a", "b", "e"], ["a", "c", "e"], ["b", "c", "e"]]
+  expect of_five(3, limit: 1).substitute("a", member("d")).minimal_groups() == [["d", "e"]]
+}
+
+test "with a limit of 0, only those who are in no site are members" {
+  rule = spread_at_least(2, five, Layout([site("east", ["a", "b", "c"])]), "site", limit: 0)
+  expect rule.members() == ["d", "e"] and rule.minimal_groups() == [["d", "e"]]
+}
+
+test "limits for two kinds each pick their own members" {
+  feed = Domain { name: "main", kind: "feed", members: ["c", "d", "e"] }
+  layout = Layout([site("east", ["a", "b", "c"]), feed])
+  both = all_of(["site", "feed"].map(kind => spread_at_least(3, five, layout, kind, limit: 1)))
+  expect both.minimal_groups() == [["a", "b", "d", "e"]]
+}
+
+test "a count that's out of reach overlaps itself whatever is lost, and is stopped by nothing" {
+  rule = of_five(4, limit: 1)
+  layout = Layout(three_sites())
+  every_site = Allowance([("site", 3)])
+  expect rule == :never_met and rule.overlap(rule) == :always
+  expect rule.overlap_despite(rule, layout, every_site) == :always
+  expect "{rule.survival(layout, every_site)}" == "stopped by losing nothing"
 }
 
 test "other kinds, unlisted names and repeats play no part, and those in no party aren't limited" {

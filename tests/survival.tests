@@ -98,6 +98,17 @@ test "members who are already fixed make no difference to a domain" {
     and outage.members is ["b" | "e"]
 }
 
+test "a chair who is fixed as present can't be lost" {
+  rule = all_of([member("chair"), majority(members(["a", "b", "c"]))])
+  layout = Layout([site("east", ["chair", "a"])])
+  one_site = Allowance([("site", 1)])
+  expect rule.losses_survived() == :up_to(0)
+  expect rule.survival(layout, one_site) == :stopped(Outage { domains: ["east"] })
+
+  chaired = rule.with_present(["chair"])
+  expect chaired.losses_survived() == :up_to(1) and chaired.survival(layout, one_site) == :survives
+}
+
 test "survival agrees with trying every outage" (seed: u64) {
   var rng = random.new(seed)
   plan = draw_plan(edit rng)

@@ -39,6 +39,18 @@ test "the other questions take a layout with a slip as it's written" {
   expect rule.survival(Layout(east_and_west("site", "C")), site) == :survives
 }
 
+test "one site that's written as two leaves nobody unplaced, and passes as safe" {
+  names: List<Text> = ["a", "b", "c", "d"]
+  layout = Layout([
+    Domain { name: "east1", kind: "site", members: ["a", "b"] },
+    Domain { name: "east2", kind: "site", members: ["c"] },
+    Domain { name: "west", kind: "site", members: ["d"] },
+  ])
+
+  expect layout.unplaced(names, "site").is_empty()
+  expect at_least(2, members(names)).survival(layout, Allowance([("site", 1)])) == :survives
+}
+
 test "asking who is unplaced in a kind that no domain has panics, even for no names" {
   layout = Layout(east_and_west("site", "c"))
   kind = each("site", "sites", "east")
