@@ -1,6 +1,6 @@
 import quorum { Seat, all_of, any_of, at_least, majority, member, members }
 import random
-import ./model { draw_plan, everyone, has_person, names_of }
+import ./model { draw_plan, everyone, names_of }
 
 test "two of three sites, each by its own majority" {
   rule = majority([

@@ -1,5 +1,6 @@
 import quorum { all_of, any_of, at_least, majority, members }
 import random
+import ./helpers { numbered }
 import ./model { draw_plan, everyone, names_of }
 
 test "any one member can block a rule that needs them all" {
@@ -15,8 +16,8 @@ test "an odd majority is its own dual, and half can block an even one" {
 }
 
 test "a council is blocked by any of its five permanent members, or by seven of the other ten" {
-  permanent = List.filled_by(5, at => "permanent{at}")
-  others = List.filled_by(10, at => "other{at}")
+  permanent = numbered("permanent", 5)
+  others = numbered("other", 10)
   council = all_of([all_of(members(permanent)), at_least(9, members(permanent + others))])
   expect council.minimal_groups().size == 210
   expect council.always_overlaps(council) and council.losses_survived() == :up_to(0)

@@ -2,14 +2,10 @@
 // members that a search which tried their groups, or their totals of weight, would never finish.
 import quorum { Rule, Seat, all_of, any_of, at_least, majority, members, weighted_at_least }
 import random
+import ./helpers { draw_stakes, numbered, servers, shuffled }
 
-fn servers(site: Int, count: Size) -> List<Rule> {
-  members(List.filled_by(count, at => "{site}-{at}"))
-}
-
-fn draw_stakes(edit rng: random.Rng, rules: [Rule]) -> List<Seat> {
-  rules.map(rule => Seat { weight: 1 + rng.below(1_000_000_000), rule })
-}
+// A rule for each server of a site.
+fn members_of(site: Int, count: Size) -> List<Rule> { members(numbered("{site}-", count)) }
 
 // The least weight that's more than this share of the stakes.
 fn more_than(percent: Int, seats: [Seat]) -> Int {
@@ -50,7 +46,7 @@ test "any weighted vote of separate sites has its shortest groups found" (seed: 
   to_meet = List.filled_by(40, _ => rng.between(1, 3))
   to_block = List.filled_by(40, _ => rng.between(1, 3))
   sites =
-    List.filled_by(40, at => at_least(to_meet[at], servers(at, to_meet[at] + to_block[at] - 1)))
+    List.filled_by(40, at => at_least(to_meet[at], members_of(at, to_meet[at] + to_block[at] - 1)))
   seats = draw_stakes(edit rng, sites)
   needed = more_than(rng.between(30, 70), seats)
   spare = seats.sum(seat => seat.weight) - needed
@@ -62,7 +58,7 @@ test "any weighted vote of separate sites has its shortest groups found" (seed: 
 
 test "a few servers that are in two sites each don't stop that" (seed: u64) {
   var rng = random.new(seed)
-  seats = draw_stakes(edit rng, List.filled_by(40, site => at_least(2, servers(site, 3))))
+  seats = draw_stakes(edit rng, List.filled_by(40, site => at_least(2, members_of(site, 3))))
   separate = weighted_at_least(more_than(50, seats), seats)
   fewest = separate.shortest_group()?.size else panic("a majority can be met")
 
@@ -77,15 +73,9 @@ test "a few servers that are in two sites each don't stop that" (seed: u64) {
   expect rule.accepts(group) and fewest - count <= group.size <= fewest
 }
 
-fn shuffled(edit rng: random.Rng, rules: [Rule]) -> List<Rule> {
-  var mixed = copy rules
-  rng.shuffle(edit mixed)
-  mixed
-}
-
 test "a count of servers is checked against their sites, whichever comes first" (seed: u64) {
   var rng = random.new(seed)
-  sites = List.filled_by(21, site => servers(site, 3))
+  sites = List.filled_by(21, site => members_of(site, 3))
   by_site = majority(shuffled(edit rng, sites.map(site => majority(site))))
   count = rng.between(38, 45)
   by_count = at_least(count, shuffled(edit rng, sites.flat_map(site => copy site)))
@@ -97,7 +87,7 @@ test "a count of servers is checked against their sites, whichever comes first" 
 
 test "a count of servers is joined to a need for every site, in any order" (seed: u64) {
   var rng = random.new(seed)
-  sites = List.filled_by(24, site => servers(site, 2))
+  sites = List.filled_by(24, site => members_of(site, 2))
   count = rng.between(20, 30)
   by_count = at_least(count, shuffled(edit rng, sites.flat_map(site => copy site)))
   rule = all_of(shuffled(edit rng, [by_count] + sites.map(site => any_of(site))))
@@ -106,7 +96,7 @@ test "a count of servers is joined to a need for every site, in any order" (seed
 
 test "a count of holders is joined to a vote by stake, in either order" (seed: u64) {
   var rng = random.new(seed)
-  holders = servers(0, 80)
+  holders = members(servers(80))
   seats = draw_stakes(edit rng, holders)
   needed = more_than(rng.between(50, 75), seats)
   count = rng.between(20, 50)
@@ -122,10 +112,10 @@ fn fewest_holders(seats: [Seat], needed: Int) -> Int {
 // Draws a house with several ways to pass a vote. Each takes its own majority of the same stakes,
 // and perhaps some officers, so the house can't split in two.
 fn draw_house(edit rng: random.Rng, house: Int) -> Rule {
-  holders = servers(house, 60)
+  holders = members(numbered("{house}-", 60))
   seats = draw_stakes(edit rng, holders)
   ways = List.filled_by(rng.between(2, 4), way => {
-    officers = members(List.filled_by(rng.below(3), at => "officer {house}-{way}-{at}"))
+    officers = members(numbered("officer {house}-{way}-", rng.below(3)))
     vote = weighted_at_least(more_than(rng.between(50, 80), seats), seats)
     all_of(shuffled(edit rng, officers + [vote]))
   })
@@ -141,7 +131,7 @@ test "houses with several ways to pass overlap themselves, alone or together" (s
 
 test "a count of holders is checked against a vote by stake, whichever comes first" (seed: u64) {
   var rng = random.new(seed)
-  holders = servers(0, 60)
+  holders = members(servers(60))
   seats = draw_stakes(edit rng, holders)
   needed = more_than(rng.between(40, 80), seats)
 
@@ -155,7 +145,7 @@ test "a count of holders is checked against a vote by stake, whichever comes fir
 
 test "a vote is the same in any unit" (seed: u64) {
   var rng = random.new(seed)
-  seats = draw_stakes(edit rng, servers(0, 60))
+  seats = draw_stakes(edit rng, members(servers(60)))
   needed = more_than(rng.between(30, 70), seats)
   rules = List.filled_by(2, _ => {
     unit = 1 + rng.below(1 << rng.between(1, 32))

@@ -1,23 +1,14 @@
 // Building layouts and allowances, and the mistakes that a caller can make with them.
 import quorum { Allowance, Domain, Layout, Rule, member }
-import sim
-import tasks
+import ./helpers { panics, site }
 
-pub fn panics(action: concurrent fn()) -> Bool {
-  sim.allow_panics(1)
-  tasks.isolated(() => action()) catch stop {
-    expect stop.reason is :panic
-    return true
-  }
+fn east() -> Domain { site("east", ["a"]) }
 
-  false
-}
-
-fn site(name: Str) -> Domain { Domain { name, kind: "site", members: ["a"] } }
+fn west() -> Domain { site("west", ["a"]) }
 
 test "layouts and allowances are plain values" {
-  expect Layout([site("east")]) == Layout([site("east")]) and Layout([site("east")]) != Layout()
-  expect Layout([site("west"), site("east")]).domains == [site("west"), site("east")]
+  expect Layout([east()]) == Layout([east()]) and Layout([east()]) != Layout()
+  expect Layout([west(), east()]).domains == [west(), east()]
   expect Allowance() == Allowance([], members: 0) and Allowance() != Allowance(members: 1)
   expect Allowance([("site", 2)]).domains == [("site", 2)]
 }
@@ -25,7 +16,7 @@ test "layouts and allowances are plain values" {
 test "two domains with one name panic, whatever their kinds" {
   name = each("east", "East", "a")
   last = Domain { name, kind: each("site", "rack"), members: [] }
-  expect panics(() => { _ = Layout([site("east"), site("west"), last]) }) == (name == "east")
+  expect panics(() => { _ = Layout([east(), west(), last]) }) == (name == "east")
 }
 
 test "a kind given twice panics, whatever its counts" {
@@ -43,7 +34,7 @@ test "a negative count in an allowance panics" {
 
 test "allowing a kind that no domain has panics, even if it couldn't matter" {
   kind = each("site", "sites", "east")
-  layout = Layout([site("east")])
+  layout = Layout([east()])
   allowance = Allowance([(kind, each(0, 1))])
   rule = each(member("a"), Rule.always_met, Rule.never_met)
   expect panics(() => { _ = rule.survival(layout, allowance) }) == (kind != "site")
@@ -55,7 +46,7 @@ test "allowing a kind that no domain has panics, even if it couldn't matter" {
 
 test "asking about a kind that no domain has panics, even if it couldn't matter" {
   kind = each("site", "sites", "east")
-  layout = Layout([site("east")])
+  layout = Layout([east()])
   allowance = Allowance(members: each(0, 1))
   rule = each(member("a"), Rule.always_met, Rule.never_met)
   expect panics(() => { _ = rule.more_domains_survived(layout, allowance, kind) })

@@ -26,7 +26,7 @@ pub data Spread { count: Int, names: List<Text>, domains: List<Domain>, limit: I
 
 pub fn Plan.accepts(self, group: Int) -> Bool {
   match self {
-    :person(at) => has_person(group, at)
+    :person(at) => has_bit(group, at)
     :all_of(parts) => parts.all(part => part.accepts(group))
     :any_of(parts) => parts.any(part => part.accepts(group))
     :majority(parts) =>
@@ -193,12 +193,13 @@ pub fn draw_spread(edit rng: random.Rng) -> Spread {
   }
 }
 
-pub fn has_person(group: Int, at: Int) -> Bool { ((group >> at) & 1) == 1 }
+// Whether a set of people, or of domains, has the one at this position.
+pub fn has_bit(set: Int, at: Int) -> Bool { ((set >> at) & 1) == 1 }
 
 pub fn names_of(group: Int) -> List<Text> {
   var names = List<Text>()
   for at, name in people {
-    if has_person(group, at) { names.push(name) }
+    if has_bit(group, at) { names.push(name) }
   }
 
   names

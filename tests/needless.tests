@@ -1,8 +1,8 @@
 // Rules with few smallest groups, though a part of them that never matters has far too many.
 import quorum { Rule, Seat, all_of, any_of, at_least, majority, member, members, weighted_majority }
 import random
+import ./helpers { numbered, servers, shuffled }
 import ./model { draw_plan, people }
-import ./shapes { servers, shuffled }
 
 fn shares() -> List<Seat> {
   List.filled_by(45, at => Seat { weight: (at + 10).pow(4), rule: member("h{at}") })
@@ -50,7 +50,7 @@ test "a part that never matters changes no smallest group, wherever it is" (seed
 test "nor does it if the rest of the rule has thousands" {
   var rng = random.new(each(1, 2, 3))
   chair = member("chair")
-  board = majority(members(List.filled_by(15, at => "director{at}")))
+  board = majority(members(numbered("director", 15)))
   rule = any_of(shuffled(edit rng, [board, chair, all_of([chair, draw_huge(edit rng)])]))
   expect rule.minimal_groups() == [["chair"]] + board.minimal_groups()
 }

@@ -3,7 +3,7 @@
 // each.
 import quorum { Allowance, Domain, Layout, Outage }
 import random
-import ./model { Plan, everyone, group_of, has_person, names_of, people }
+import ./model { Plan, everyone, group_of, has_bit, names_of, people }
 
 const kinds: List<Text> = ["site", "rack", "a"]
 
@@ -23,7 +23,7 @@ pub fn Setting.allowance(self) -> Allowance {
 fn Setting.failed_domains(self, failure: Failure) -> List<Domain> {
   var failed = List<Domain>()
   for at, domain in @domains {
-    if has_person(failure.domains, at) { failed.push(domain) }
+    if has_bit(failure.domains, at) { failed.push(domain) }
   }
 
   failed

@@ -1,22 +1,10 @@
 // Questions with far too many outages to try, whose answers are known from their shape.
-import quorum {
-  Allowance, Domain, Layout, Rule, Seat, at_least, majority, members, weighted_at_least,
-}
+import quorum { Allowance, Layout, at_least, majority, members, weighted_at_least }
 import random
-
-pub fn numbered(count: Size) -> List<Text> { List.filled_by(count, at => "node{at}") }
-
-// Puts each run of `size` names in a domain.
-pub fn runs(kind: Str, names: [Text], size: Size) -> List<Domain> {
-  List.filled_by(names.size / size, at => Domain {
-    name: "{kind}{at}",
-    kind,
-    members: names[at * size..(at + 1) * size],
-  })
-}
+import ./helpers { draw_stakes, runs, servers }
 
 test "67 of 100 survive and overlap with 33 members hit, but not with 34" {
-  rule = at_least(67, members(numbered(100)))
+  rule = at_least(67, members(servers(100)))
   expect rule.survival(Layout(), Allowance(members: 33)) == :survives
   expect rule.overlap_despite(rule, Layout(), Allowance(members: 33)) == :always
 
@@ -38,9 +26,9 @@ fn site_rack_and(singles: Size) -> Allowance {
 }
 
 test "31 of 45 servers, in five sites of three racks of three" {
-  servers = numbered(45)
-  rule = at_least(31, members(servers))
-  layout = Layout(runs("site", servers, 9) + runs("rack", servers, 3))
+  names = servers(45)
+  rule = at_least(31, members(names))
+  layout = Layout(runs("site", names, 9) + runs("rack", names, 3))
   expect rule.survival(layout, site_rack_and(2)) == :survives
   expect rule.more_members_survived(layout, site_rack_and(2)) == :up_to(0)
   expect rule.overlap_despite(rule, layout, site_rack_and(4)) == :always
@@ -53,11 +41,11 @@ test "31 of 45 servers, in five sites of three racks of three" {
 
 test "a count of servers is checked against 33 racks, however it lists them" (seed: u64) {
   var rng = random.new(seed)
-  var servers = numbered(99)
-  layout = Layout(runs("rack", servers, 3))
-  rng.shuffle(edit servers)
+  var names = servers(99)
+  layout = Layout(runs("rack", names, 3))
+  rng.shuffle(edit names)
   needed = rng.between(60, 75)
-  rule = at_least(needed, members(servers))
+  rule = at_least(needed, members(names))
 
   singles = rng.below(10)
   expect rule.more_domains_survived(layout, Allowance(members: singles), "rack")
@@ -68,10 +56,6 @@ test "a count of servers is checked against 33 racks, however it lists them" (se
   racks = (shared - singles) / 3 + rng.below(2)
   answer = rule.overlap_despite(rule, layout, Allowance([("rack", racks)], members: singles))
   expect (answer is :always) == (3 * racks + singles < shared)
-}
-
-fn draw_stakes(edit rng: random.Rng, rules: [Rule]) -> List<Seat> {
-  rules.map(rule => Seat { weight: 1 + rng.below(1_000_000_000), rule })
 }
 
 // How many of the heaviest weights add up to no more than `spare`.
@@ -89,7 +73,7 @@ test "a vote by stake can lose its heaviest parties until they outweigh what it 
   seed: u64,
 ) {
   var rng = random.new(seed)
-  holders = numbered(90)
+  holders = servers(90)
   seats = draw_stakes(edit rng, members(holders))
   spare = seats.sum(seat => seat.weight) * rng.between(25, 49) / 100
   rule = weighted_at_least(seats.sum(seat => seat.weight) - spare, seats)
@@ -104,7 +88,7 @@ test "a vote by stake can lose its heaviest parties until they outweigh what it 
 
 test "single members are counted as quickly as losses, in a weighted vote of 40 sites" (seed: u64) {
   var rng = random.new(seed)
-  sites = runs("site", numbered(120), 3)
+  sites = runs("site", servers(120), 3)
   rule = quorum.weighted_majority(
     draw_stakes(edit rng, sites.map(site => majority(members(site.members))))
   )
@@ -116,7 +100,7 @@ test "a weighted vote of 33 sites survives some sites, and two members for each 
   seed: u64,
 ) {
   var rng = random.new(seed)
-  sites = runs("site", numbered(99), 3)
+  sites = runs("site", servers(99), 3)
   seats = draw_stakes(edit rng, sites.map(site => majority(members(site.members))))
   spare = seats.sum(seat => seat.weight) * rng.between(25, 49) / 100
   rule = weighted_at_least(seats.sum(seat => seat.weight) - spare, seats)
@@ -128,7 +112,7 @@ test "a weighted vote of 33 sites survives some sites, and two members for each 
 }
 
 test "a majority of 11 sites of 11 can lose six members for each site that's left to lose" {
-  sites = runs("site", numbered(121), 11)
+  sites = runs("site", servers(121), 11)
   rule = majority(sites.map(site => majority(members(site.members))))
   lost = each(0..=5)
   expect rule.more_members_survived(Layout(sites), Allowance([("site", lost)]))
@@ -136,7 +120,7 @@ test "a majority of 11 sites of 11 can lose six members for each site that's lef
 }
 
 test "a layout can list a whole fleet, of which a rule mentions a few" {
-  fleet = numbered(20_000)
+  fleet = servers(20_000)
   layout = Layout(runs("host", fleet, 1) + runs("rack", fleet, 20))
   rule = majority(members(List.filled_by(45, at => fleet[at * 10])))
   expect rule.more_domains_survived(layout, Allowance([("host", 3)], members: 1), "rack")

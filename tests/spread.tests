@@ -3,12 +3,10 @@ import quorum {
   Allowance, Domain, Layout, Rule, all_of, at_least, member, members, spread_at_least,
 }
 import random
-import ./layout { panics }
+import ./helpers { panics, site }
 import ./model { Plan, draw_spread, everyone, names_of }
 
 const five: List<Text> = ["a", "b", "c", "d", "e"]
-
-fn site(name: Str, members: [Text]) -> Domain { Domain { name, kind: "site", members } }
 
 fn three_sites() -> List<Domain> {
   [site("east", ["a", "b", "c"]), site("west", ["d"]), site("north", ["e"])]

@@ -1,8 +1,7 @@
 // Rules with a limit on a few large sites, where each site has a long run of votes.
 import quorum { Domain, Layout, Rule, all_of, at_least, majority, member, members, spread_at_least }
 import random
-import ./outage_sizes { runs }
-import ./shapes { servers, shuffled }
+import ./helpers { runs, servers, shuffled }
 
 fn writes_on_200(per_site: Size, limit: Size) -> Rule {
   spread_at_least(101, servers(200), Layout(runs("site", servers(200), per_site)), "site", limit)

@@ -3,13 +3,11 @@ import quorum {
   Seat, all_of, any_of, majority, member, members, weighted_at_least, weighted_majority,
 }
 import random
+import ./helpers { draw_stakes, numbered }
 
 fn stakes(prefix: Str, count: Size) -> List<Seat> {
   var rng = random.new(1)
-  List.filled_by(count, at => Seat {
-    weight: 1 + rng.below(1_000_000_000),
-    rule: member("{prefix}{at}"),
-  })
+  draw_stakes(edit rng, members(numbered(prefix, count)))
 }
 
 test "two majorities of the same stakes overlap, in whatever order they're listed" {

@@ -2,12 +2,11 @@ import quorum {
   Allowance, Domain, Layout, Outage, Rule, all_of, any_of, at_least, majority, member, members,
 }
 import random
+import ./helpers { site }
 import ./model { Plan, draw_plan }
 import ./outage_model { Setting, draw_setting }
 
-fn site(name: Str, servers: [Text]) -> Domain { Domain { name, kind: "site", members: servers } }
-
-fn five() -> Rule { majority(members(["a", "b", "c", "d", "e"])) }
+fn three_of_five() -> Rule { majority(members(["a", "b", "c", "d", "e"])) }
 
 fn c_in_east() -> Layout {
   Layout([site("east", ["a", "b", "c"]), site("west", ["d"]), site("north", ["e"])])
@@ -19,8 +18,8 @@ fn c_in_west() -> Layout {
 
 test "a majority of five is stopped by a site of three, but not by a site of two" {
   one_site = Allowance([("site", 1)])
-  expect five().survival(c_in_east(), one_site) == :stopped(Outage { domains: ["east"] })
-  expect five().survival(c_in_west(), one_site) == :survives
+  expect three_of_five().survival(c_in_east(), one_site) == :stopped(Outage { domains: ["east"] })
+  expect three_of_five().survival(c_in_west(), one_site) == :survives
 }
 
 fn copies(needed: Size) -> Rule {
@@ -88,12 +87,12 @@ test "a rule that's always met survives, and one that's never met is stopped by 
 }
 
 test "members who are already fixed make no difference to a domain" {
-  expect five().with_absent(["e"]).survival(c_in_west(), Allowance([("site", 1)]))
+  expect three_of_five().with_absent(["e"]).survival(c_in_west(), Allowance([("site", 1)]))
       is :stopped(alone)
     and [Outage { domains: ["east"] }, Outage { domains: ["west"] }].has(alone)
 
   allowance = Allowance([("site", 1)], members: 1)
-  expect five().with_present(["a"]).survival(c_in_west(), allowance) is :stopped(outage)
+  expect three_of_five().with_present(["a"]).survival(c_in_west(), allowance) is :stopped(outage)
     and outage.domains == ["west"]
     and outage.members is ["b" | "e"]
 }
@@ -138,10 +137,10 @@ test "many drawn rules survive, and many are stopped by domains and members toge
 }
 
 test "a majority of five can lose two more members, and a site only if none has three" {
-  expect five().more_domains_survived(c_in_east(), Allowance(), "site") == :up_to(0)
-  expect five().more_members_survived(c_in_east(), Allowance()) == :up_to(2)
-  expect five().more_domains_survived(c_in_west(), Allowance(), "site") == :up_to(1)
-  expect five().more_members_survived(c_in_west(), Allowance()) == :up_to(2)
+  expect three_of_five().more_domains_survived(c_in_east(), Allowance(), "site") == :up_to(0)
+  expect three_of_five().more_members_survived(c_in_east(), Allowance()) == :up_to(2)
+  expect three_of_five().more_domains_survived(c_in_west(), Allowance(), "site") == :up_to(1)
+  expect three_of_five().more_members_survived(c_in_west(), Allowance()) == :up_to(2)
 }
 
 test "more losses are counted on top of the allowance" {

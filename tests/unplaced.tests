@@ -1,7 +1,7 @@
 // Finding the names that a layout has in no domain of a kind.
 import quorum { Allowance, Domain, Layout, at_least, members }
 import random
-import ./layout { panics }
+import ./helpers { panics }
 import ./model { people }
 import ./outage_model { draw_setting }
 
