@@ -1,21 +1,19 @@
 // Times the package on the rules that README.md gives times for.
-import quorum { Rule, Seat, all_of, any_of, majority, members }
+import quorum { Rule, Seat, all_of, any_of, majority, member, members }
 import random
+import ./helpers { numbered, time }
 
-fn numbered(count: Size, name: fn(Int) -> Text) -> List<Rule> {
-  members(List.filled_by(count, at => name(at)))
-}
-
-fn cluster(count: Size) -> Rule { majority(numbered(count, at => "node{at}")) }
+fn cluster(count: Size) -> Rule { majority(members(numbered("node", count))) }
 
 fn sites(side: Size) -> Rule {
-  majority(List.filled_by(side, site => majority(numbered(side, at => "{site}-{at}"))))
+  majority(List.filled_by(side, site => majority(members(numbered("{site}-", side)))))
 }
 
 // A whole row and a whole column of a grid.
 fn cross(side: Size) -> Rule {
-  rows = List.filled_by(side, row => all_of(numbered(side, column => "{row},{column}")))
-  columns = List.filled_by(side, column => all_of(numbered(side, row => "{row},{column}")))
+  rows = List.filled_by(side, row => all_of(members(numbered("{row},", side))))
+  columns =
+    List.filled_by(side, column => all_of(List.filled_by(side, row => member("{row},{column}"))))
   all_of([any_of(rows), any_of(columns)])
 }
 
@@ -26,7 +24,7 @@ fn written_cross(side: Size) -> Rule {
 
 // Groups of 10 to 30 members, drawn from a hundred.
 fn drawn_list(count: Size) -> Rule {
-  var rng = random.new(1), everyone = numbered(100, at => "node{at}")
+  var rng = random.new(1), everyone = members(numbered("node", 100))
   any_of(List.filled_by(count, _ => {
     rng.shuffle(edit everyone)
     all_of(everyone[..rng.between(10, 30)])
@@ -34,19 +32,19 @@ fn drawn_list(count: Size) -> Rule {
 }
 
 fn all_but(spare: Size, count: Size) -> Rule {
-  quorum.at_least(count - spare, numbered(count, at => "node{at}"))
+  quorum.at_least(count - spare, members(numbered("node", count)))
 }
 
 fn stakes(count: Size) -> List<Seat> {
   var rng = random.new(1)
-  numbered(count, at => "holder{at}").map(rule => Seat { weight: 1 + rng.below(1 << 40), rule })
+  members(numbered("holder", count)).map(rule => Seat { weight: 1 + rng.below(1 << 40), rule })
 }
 
 fn weighted_sites(count: Size) -> Rule {
   seats = stakes(count)
   quorum.weighted_majority(List.filled_by(count, site => Seat {
     weight: seats[site].weight,
-    rule: majority(numbered(3, at => "{site}-{at}")),
+    rule: majority(members(numbered("{site}-", 3))),
   }))
 }
 
@@ -59,7 +57,7 @@ fn by_stake_and_by_site(count: Size) -> List<Rule> {
 }
 
 fn chair_alone(holders: Size) -> Rule {
-  chair = quorum.member("chair")
+  chair = member("chair")
   any_of([chair, all_of([chair, quorum.weighted_majority(stakes(holders))])])
 }
 
@@ -67,11 +65,6 @@ fn chair_alone(holders: Size) -> Rule {
 fn half_of_the_stakes(count: Size) -> Rule {
   seats = stakes(count).map(seat => Seat { ..seat, weight: 2 * seat.weight })
   quorum.weighted_at_least(seats.sum(seat => seat.weight) / 2, seats)
-}
-
-fn time(question: Str, answer: fn() -> Text) {
-  start = Clock.monotonic()
-  Console.print("  {question}: {answer()}, in {Clock.monotonic() - start}")
 }
 
 fn time_checks(title: Str, rule: Rule) {

@@ -1,32 +1,19 @@
 // Times the rules with a limit for each site that README.md gives times for.
-import quorum { Allowance, Domain, Layout, Rule, spread_at_least }
-
-fn numbered(count: Size) -> List<Text> { List.filled_by(count, at => "node{at}") }
-
-// Puts each name in one of `count` domains, by its position.
-fn domains(kind: Str, names: [Text], count: Size, home: fn(Int) -> Int) -> List<Domain> {
-  var all = List.filled_by(count, at => Domain { name: "{kind}{at}", kind, members: [] })
-  for at, name in names { all[home(at)].members.push(name) }
-  all
-}
+import quorum { Allowance, Layout, spread_at_least }
+import ./helpers { domains, numbered, time }
 
 // Each rack has three servers, and three feeds cross the racks and the sites.
 fn layout_of(servers: [Text], per_site: Size) -> Layout {
   Layout(
-    domains("site", servers, servers.size.ceil_div(per_site), at => at / per_site)
-      + domains("rack", servers, servers.size.ceil_div(3), at => at / 3)
-      + domains("feed", servers, 3, at => at % 3)
+    domains("site", servers, at => at / per_site)
+      + domains("rack", servers, at => at / 3)
+      + domains("feed", servers, at => at % 3)
   )
-}
-
-fn time(question: Str, answer: fn() -> Text) {
-  start = Clock.monotonic()
-  Console.print("  {question}: {answer()}, in {Clock.monotonic() - start}")
 }
 
 // Times a majority of the servers. The larger it is, the fewer of the slow questions are asked.
 fn time_questions(sites: Size, per_site: Size, limit: Size) {
-  servers = numbered(sites * per_site)
+  servers = numbered("node", sites * per_site)
   layout = layout_of(servers, per_site)
   count = servers.size / 2 + 1
   Console.print("{count} of {sites} sites of {per_site}, with no more than {limit} from one")
