@@ -1,5 +1,8 @@
-import quorum { Seat, all_of, any_of, at_least, majority, member, members }
+import quorum {
+  Seat, all_of, any_of, at_least, majority, member, members, weighted_at_least, weighted_majority,
+}
 import random
+import ./helpers { panics }
 import ./model { draw_plan, everyone, names_of }
 
 test "two of three sites, each by its own majority" {
@@ -15,7 +18,7 @@ test "two of three sites, each by its own majority" {
 
 test "a tie isn't a majority" {
   expect not majority(members(["a", "b", "c", "d"])).accepts(["a", "b"])
-  chaired = quorum.weighted_majority([
+  chaired = weighted_majority([
     Seat { weight: 2, rule: member("chair") },
     Seat { weight: 1, rule: member("a") },
     Seat { weight: 1, rule: member("b") },
@@ -43,7 +46,7 @@ test "settled seats are dropped, and a vote of one seat becomes that seat's rule
   ab = members(["a", "b"])
   expect at_least(2, [:never_met, member("a"), :always_met, member("b")]) == any_of(ab)
   expect majority([:always_met, all_of(ab), :never_met]) == all_of(ab)
-  expect quorum.weighted_at_least(2, [Seat { weight: 5, rule: member("a") }]) == member("a")
+  expect weighted_at_least(2, [Seat { weight: 5, rule: member("a") }]) == member("a")
 }
 
 test "a rule is settled exactly when no group can sway it" (seed: u64) {
@@ -56,7 +59,7 @@ test "a rule is settled exactly when no group can sway it" (seed: u64) {
 
 test "weights can add up to more than an Int holds" {
   seats = members(["a", "b", "c", "d"]).map(rule => Seat { weight: Int.max_value(), rule })
-  rule = quorum.weighted_majority(seats)
+  rule = weighted_majority(seats)
   expect rule.accepts(["a", "b", "d"]) and not rule.accepts(["a", "b"])
 }
 
@@ -74,4 +77,42 @@ test "adding a member never makes a sufficient group insufficient" (seed: u64) {
     if not rule.accepts(names_of(group)) { continue }
     for name in model.people + ["stranger"] { expect rule.accepts(names_of(group) + [name]) }
   }
+}
+
+fn lone_seat(weight: Int) -> List<Seat> { [Seat { weight, rule: member("a") }] }
+
+test "a negative weight panics" {
+  expect weighted_majority(lone_seat(1)) == member("a")
+  expect weighted_majority(lone_seat(0)) == :never_met
+  weight = each(-1, Int.min_value())
+  expect panics(() => { _ = weighted_majority(lone_seat(weight)) })
+}
+
+test "a seat can't be given a negative weight later" {
+  weight = each(-1, 0)
+  did_panic = panics(() => {
+    var seats = lone_seat(1)
+    seats[0].weight = weight
+    _ = weighted_majority(seats)
+  })
+
+  expect did_panic == (weight < 0)
+}
+
+test "a negative count panics" {
+  expect at_least(0, members(["a"])) == :always_met
+  count = each(-1, Int.min_value())
+  expect panics(() => { _ = at_least(count, members(["a"])) })
+}
+
+test "a negative threshold panics" {
+  expect weighted_at_least(0, lone_seat(1)) == :always_met
+  needed = each(-1, Int.min_value())
+  expect panics(() => { _ = weighted_at_least(needed, lone_seat(1)) })
+}
+
+test "a vote that needs more than it has is never met, however much more" {
+  count = each(3, Size.largest() + 1, Int.max_value())
+  expect at_least(count, members(["a", "b"])) == :never_met
+  expect weighted_at_least(i128.max_value(), lone_seat(count)) == :never_met
 }
