@@ -1,7 +1,7 @@
 // Stores that need every one of many shards, whose servers overlap.
 import quorum { Allowance, Layout, Margin, Rule, Seat, all_of, any_of, majority, member, members }
 import random
-import ./helpers { runs, servers, shuffled }
+import ../helpers { runs, servers, shuffled }
 
 fn shards_of_five() -> List<List<Text>> {
   List.filled_by(48, at => [0, 1, 4, 9, 16].map(step => "n{(at + step) % 48}"))

@@ -3,7 +3,7 @@ import quorum {
   Seat, all_of, any_of, majority, member, members, weighted_at_least, weighted_majority,
 }
 import random
-import ./helpers { draw_stakes, numbered }
+import ../helpers { draw_stakes, numbered }
 
 fn stakes(prefix: Str, count: Size) -> List<Seat> {
   var rng = random.new(1)

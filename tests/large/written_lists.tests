@@ -1,7 +1,7 @@
 // Rules that are written out group by group, or whose smallest groups are few but long.
 import quorum { Rule, all_of, any_of, at_least, member, members }
 import random
-import ./helpers { servers, shuffled }
+import ../helpers { servers, shuffled }
 
 // Each row of a 9 by 9 grid, with the rest of each column.
 fn crosses() -> List<List<Text>> {

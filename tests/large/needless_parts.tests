@@ -1,8 +1,8 @@
 // Rules with few smallest groups, though a part of them that never matters has far too many.
 import quorum { Rule, Seat, all_of, any_of, at_least, majority, member, members, weighted_majority }
 import random
-import ./helpers { numbered, servers, shuffled }
-import ./model { draw_plan, people }
+import ../helpers { numbered, servers, shuffled }
+import ../model { draw_plan, people }
 
 fn shares() -> List<Seat> {
   List.filled_by(45, at => Seat { weight: (at + 10).pow(4), rule: member("h{at}") })
