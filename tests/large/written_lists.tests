@@ -1,5 +1,5 @@
-// Rules that are written out group by group, or whose smallest groups are few but long.
-import quorum { Rule, all_of, any_of, at_least, member, members }
+// Rules that are written out group by group.
+import quorum { Rule, all_of, any_of, member, members }
 import random
 import ../helpers { servers, shuffled }
 
@@ -45,9 +45,4 @@ test "a drawn list gives back its groups that contain no other, however it's nes
   expect rule.minimal_groups() == expected
   expect all_of(shuffled(edit rng, [rule, member("chair")])).minimal_groups()
     == listed(expected.map(group => group + ["chair"]))
-}
-
-test "any 999 of 1,000 have a group without each member" {
-  groups = at_least(999, members(servers(1000))).minimal_groups()
-  expect groups.size == 1000 and groups.all(group => group.size == 999)
 }

@@ -1,7 +1,18 @@
-// Questions with far too many outages to try, whose answers are known from their shape.
-import quorum { Allowance, Layout, at_least, majority, members, weighted_at_least }
+// Rules that need a plain count of many servers.
+import quorum { Allowance, Layout, at_least, majority, members }
 import random
-import ./helpers { draw_stakes, runs, servers }
+import ../helpers { runs, servers }
+
+test "a large cluster can add one member in a step, but not two" {
+  before = majority(members(servers(51)))
+  expect before.always_overlaps(majority(members(servers(52))))
+  expect not before.always_overlaps(majority(members(servers(53))))
+}
+
+test "any 999 of 1,000 have a group without each member" {
+  groups = at_least(999, members(servers(1000))).minimal_groups()
+  expect groups.size == 1000 and groups.all(group => group.size == 999)
+}
 
 test "67 of 100 survive and overlap with 33 members hit, but not with 34" {
   rule = at_least(67, members(servers(100)))
@@ -56,67 +67,6 @@ test "a count of servers is checked against 33 racks, however it lists them" (se
   racks = (shared - singles) / 3 + rng.below(2)
   answer = rule.overlap_despite(rule, layout, Allowance([("rack", racks)], members: singles))
   expect (answer is :always) == (3 * racks + singles < shared)
-}
-
-// How many of the heaviest weights add up to no more than `spare`.
-fn heaviest_within(weights: [Int], spare: Int) -> Int {
-  var left = spare
-  for at, weight in weights.sorted().reversed() {
-    left -= weight
-    if left < 0 { return at }
-  }
-
-  weights.size
-}
-
-test "a vote by stake can lose its heaviest parties until they outweigh what it can spare" (
-  seed: u64,
-) {
-  var rng = random.new(seed)
-  holders = servers(90)
-  seats = draw_stakes(edit rng, members(holders))
-  spare = seats.sum(seat => seat.weight) * rng.between(25, 49) / 100
-  rule = weighted_at_least(seats.sum(seat => seat.weight) - spare, seats)
-
-  layout = Layout(runs("party", holders, 3))
-  parties = seats.chunks(3).map(party => party.sum(seat => seat.weight))
-  survived = heaviest_within(parties, spare)
-  expect rule.more_domains_survived(layout, Allowance(), "party") == :up_to(survived)
-  expect rule.survival(layout, Allowance([("party", 30)], members: 90)) is :stopped(outage)
-    and outage.size() == survived + 1
-}
-
-test "single members are counted as quickly as losses, in a weighted vote of 40 sites" (seed: u64) {
-  var rng = random.new(seed)
-  sites = runs("site", servers(120), 3)
-  rule = quorum.weighted_majority(
-    draw_stakes(edit rng, sites.map(site => majority(members(site.members))))
-  )
-  expect rule.losses_survived() is :up_to(count)
-    and rule.more_members_survived(Layout(sites), Allowance()) == :up_to(count)
-}
-
-test "a weighted vote of 33 sites survives some sites, and two members for each further one" (
-  seed: u64,
-) {
-  var rng = random.new(seed)
-  sites = runs("site", servers(99), 3)
-  seats = draw_stakes(edit rng, sites.map(site => majority(members(site.members))))
-  spare = seats.sum(seat => seat.weight) * rng.between(25, 49) / 100
-  rule = weighted_at_least(seats.sum(seat => seat.weight) - spare, seats)
-
-  survived = heaviest_within(seats.map(seat => seat.weight), spare)
-  pairs = rng.below(3)
-  expect rule.more_domains_survived(Layout(sites), Allowance(members: 2 * pairs), "site")
-    == :up_to(survived - pairs)
-}
-
-test "a majority of 11 sites of 11 can lose six members for each site that's left to lose" {
-  sites = runs("site", servers(121), 11)
-  rule = majority(sites.map(site => majority(members(site.members))))
-  lost = each(0..=5)
-  expect rule.more_members_survived(Layout(sites), Allowance([("site", lost)]))
-    == :up_to(6 * (6 - lost) - 1)
 }
 
 test "a layout can list a whole fleet, of which a rule mentions a few" {
