@@ -8,10 +8,21 @@ pub module
 
 must only panic explicitly
 
-part dual, membership, substitution, showing, spread
-part implication, overlap, groups, losses, separate, shortcut, exchange, order
-part expansion, pools
-part layout, breach, exposure, outage_overlap, survival, margin
+// The public calls are in this file and the next two folders. These build, change and print rules.
+part rules/dual, rules/layout, rules/membership, rules/showing, rules/spread, rules/substitution
+
+// These are the questions that a caller can ask about a rule.
+part questions/groups, questions/implication, questions/losses, questions/overlap
+part questions/margin, questions/outage_overlap, questions/survival
+
+// The private searches that answer them. Each is exact, and can take exponential time.
+part search/breach, search/order
+
+// These only make the searches quick, by answering at once for rules of certain shapes.
+part shortcuts/exchange, shortcuts/expansion, shortcuts/exposure, shortcuts/knapsack
+part shortcuts/plain_implication, shortcuts/pools
+
+// The longer proofs, each named for the file that it's about. None of this runs.
 part proofs/breach, proofs/expansion, proofs/exposure, proofs/pools, proofs/spread, proofs/survival
 
 // A rule is a plain value. `==` compares how two rules are written.

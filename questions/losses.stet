@@ -98,7 +98,7 @@ fn ShortestSearch.find(edit self, rule: Rule) -> List<Text>? {
 // Answers for each seat alone, which is enough if they share no members, or if any one will do.
 fn ShortestSearch.find_by_seats(edit self, vote: Vote) -> List<Text>? {
   proved require has_all_members(@order, :vote(vote))
-  proved require are_separate(vote.seats) or vote.is_any()
+  proved require are_disjoint(vote.seats) or vote.is_any()
   claim is_shortest(:vote(vote), result)
   claim terminates
   decreases (mention_count(:vote(vote)), 0)

@@ -1,7 +1,10 @@
-// A quick test of implication, which compares weights and tries no groups.
+// A quick test of implication, which may miss one but never finds one that's false. It compares
+// whole sites (pools.stet), pairs seats and compares their weights (exchange.stet), and takes votes
+// apart into their seats. It never fixes a member.
 //
 // Large, uneven weights give nearly every group a different total, so a search that only remembers
-// what it has seen would try them all. This lets it stop where the weights alone settle the matter.
+// what it has seen would try them all. This lets it stop where the way that two rules are written
+// settles the matter.
 part of quorum
 
 // Votes are only taken apart near the top of a rule, since doing so at every level takes

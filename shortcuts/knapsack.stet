@@ -7,7 +7,7 @@ part of quorum
 // Returns the members whom more than one of a vote's seats mention.
 fn shared_members(vote: Vote) -> Set<Text> {
   claim every name in result { mentions(:vote(vote), name) }
-  claim if result.is_empty() { are_separate(vote.seats) }
+  claim if result.is_empty() { are_disjoint(vote.seats) }
 
   var seen = Set<Text>(), shared = Set<Text>()
   for at, seat in vote.seats {
@@ -25,7 +25,7 @@ fn shared_members(vote: Vote) -> Set<Text> {
 
 // Joins some of `groups`, which has a shortest group for each seat, into one for the whole vote.
 fn join_shortest(vote: Vote, groups: [List<Text>]) -> List<Text>? {
-  proved require are_separate(vote.seats) and groups.size == vote.seats.size
+  proved require are_disjoint(vote.seats) and groups.size == vote.seats.size
   proved require every at, seat in vote.seats { is_shortest(seat.rule, groups[at]) }
   claim is_shortest(:vote(vote), result)
 
@@ -107,7 +107,7 @@ spec fn is_limit(row: [i128], seats: [Seat]) -> Bool {
   }
 }
 
-spec fn are_separate(seats: [Seat]) -> Bool {
+spec fn are_disjoint(seats: [Seat]) -> Bool {
   every j, seat in seats {
     every i in 0..j {
       every name: Text {
