@@ -44,6 +44,25 @@ pub type Vote { pub readonly needed: i128, pub readonly seats: List<Seat> }
   claim every seat in @seats { not is_settled(seat.rule) }
   claim @seats.size >= 2
 
+// Returns the most weight that a vote can do without, and still be met.
+fn Vote.spare(self) -> i128 {
+  claim result == @seats.sum(seat => seat.weight) - @needed
+
+  total_weight(@seats) - @needed
+}
+
+// Whether any one seat is enough.
+fn Vote.is_any(self) -> Bool { @seats.all(seat => seat.weight >= @needed) }
+
+// Whether every seat is needed.
+fn Vote.is_all(self) -> Bool {
+  spare = @spare()
+  @seats.all(seat => seat.weight > spare)
+}
+
+// Whether every seat is a single member's.
+fn Vote.is_flat(self) -> Bool { @seats.all(seat => seat.rule is :member(_)) }
+
 // Is met by any group that has this member.
 pub fn member(take name: Text) -> Rule {
   claim every group: List<Text> { meets(result, group) == group.has(old name) }

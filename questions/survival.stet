@@ -94,8 +94,6 @@ fn is_sharded(vote: Vote) -> Bool {
   })
 }
 
-fn Vote.is_flat(self) -> Bool { @seats.all(seat => seat.rule is :member(_)) }
-
 // Tries the outages against the whole rule at once.
 fn Rule.search_for_stoppage(self, layout: Layout, budget: Budget) -> Outage? {
   claim is_stoppage(self, layout.domains, budget, result)

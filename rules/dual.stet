@@ -27,8 +27,7 @@ pub fn Rule.dual(self) -> Rule {
       }
 
       // To block a vote is to take away more weight than it can spare.
-      spare = total_weight(seats) - vote.needed
-      :vote(Vote { needed: spare + 1, seats })
+      :vote(Vote { needed: vote.spare() + 1, seats })
     }
   }
 }

@@ -190,7 +190,7 @@ fn share(rule: Rule, lost: [Text], turnout: Turnout) -> i128 {
     :vote(vote) => {
       shares = weighted_shares(vote, lost, turnout)
       if shares == 0 { return 0 }
-      spare = if turnout is :everyone { total_weight(vote.seats) - vote.needed } else { 0 }
+      spare = if turnout is :everyone { vote.spare() } else { 0 }
       min((shares + spare) / (spare + 1), whole)
     }
   }

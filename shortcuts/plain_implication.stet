@@ -60,15 +60,6 @@ fn implies_within(premise: Rule, goal: Rule, levels: Size) -> Bool {
     or (goal is :vote(vote) and implies_a_deciding_seat(premise, vote, lower))
 }
 
-// Whether any one seat is enough.
-fn Vote.is_any(self) -> Bool { @seats.all(seat => seat.weight >= @needed) }
-
-// Whether every seat is needed.
-fn Vote.is_all(self) -> Bool {
-  spare = total_weight(@seats) - @needed
-  @seats.all(seat => seat.weight > spare)
-}
-
 // Pairs each seat of the premise with one of the goal that it implies. Even if all the unpaired
 // seats are met, the pairs have to bring the weight that's still missing, which may be enough for
 // the goal.
@@ -115,7 +106,7 @@ fn needs_a_seat_that_implies(premise: Vote, goal: Rule, levels: Size) -> Bool {
   claim terminates
   decreases (vote_count(:vote(premise)) + vote_count(goal), 0)
 
-  spare = total_weight(premise.seats) - premise.needed
+  spare = premise.spare()
   premise.seats.any(seat => seat.weight > spare and implies_within(seat.rule, goal, levels))
 }
 
