@@ -9,7 +9,8 @@ pub module
 must only panic explicitly
 
 // The public calls are in this file and the next two folders. These build, change and print rules.
-part rules/dual, rules/layout, rules/membership, rules/showing, rules/spread, rules/substitution
+part rules/dual, rules/layout, rules/membership, rules/names, rules/showing, rules/spread
+part rules/substitution
 
 // These are the questions that a caller can ask about a rule.
 part questions/groups, questions/implication, questions/losses, questions/overlap

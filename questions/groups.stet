@@ -107,6 +107,41 @@ fn is_plainly_needless(if_present: Rule, if_absent: Rule) -> Bool {
   plainly_implies(if_present, if_absent)
 }
 
+// Drops the members that a sufficient group can spare, and sorts the rest.
+fn Rule.trim(self, group: [Text]) -> List<Text> {
+  proved require meets(self, group) and has_no_repeats(group)
+  claim is_ascending(result)
+  claim is_minimal(self, result) and every name in result { group.has(name) }
+
+  var kept = group.sorted()
+  proof more_is_enough(self, group, kept)
+  candidates = kept.reversed()
+  for at, name in candidates {
+    invariant meets(self, kept) and every own in kept { candidates.has(own) }
+    invariant is_ascending(kept)
+    invariant every i in 0..at {
+      if kept.has(candidates[i]) { not meets(self, all_but(kept, [candidates[i]])) }
+    }
+
+    fewer = kept.filter(own => own != name)
+    proof more_is_enough(self, all_but(kept, [name]), fewer)
+    prove every own in kept {
+      if meets(self, all_but(fewer, [own])) { meets(self, all_but(kept, [own])) }
+    } by {
+      more_is_enough(self, all_but(fewer, [own]), all_but(kept, [own]))
+    }
+
+    if @accepts(fewer) { kept = fewer }
+  }
+
+  kept
+}
+
+// Whether a group is enough, and wouldn't be without any one of its members.
+pub spec fn is_minimal(rule: Rule, group: [Text]) -> Bool {
+  meets(rule, group) and every name in group { not meets(rule, all_but(group, [name])) }
+}
+
 // Whether these groups are each minimal, and every sufficient group contains one of them.
 pub spec fn are_minimal_groups(rule: Rule, groups: [List<Text>]) -> Bool {
   (every group in groups { is_minimal(rule, group) }) and every enough: List<Text> {
@@ -132,10 +167,6 @@ spec fn are_all_different(groups: [List<Text>]) -> Bool {
   every j, group in groups {
     has_no_repeats(group) and every i in 0..j { not is_within(group, groups[i]) }
   }
-}
-
-pub spec fn is_within(group: [Text], larger: [Text]) -> Bool {
-  every name in group { larger.has(name) }
 }
 
 // Two rules have `==` lists of smallest groups exactly when they accept the same groups.

@@ -116,10 +116,6 @@ pub spec fn must_overlap_despite(
   }
 }
 
-pub spec fn in_both(first: [Text], second: [Text]) -> [Text] {
-  first.filter(name => second.has(name))
-}
-
 pub spec fn hits_all(domains: [Domain], outage: Outage, names: [Text]) -> Bool {
   every name in names { is_hit(domains, outage, name) }
 }

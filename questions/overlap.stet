@@ -46,51 +46,12 @@ pub fn Rule.always_overlaps(self, other: Rule) -> Bool {
   @overlap(other) is :always
 }
 
-// Drops the members that a sufficient group can spare, and sorts the rest.
-fn Rule.trim(self, group: [Text]) -> List<Text> {
-  proved require meets(self, group) and has_no_repeats(group)
-  claim is_ascending(result)
-  claim is_minimal(self, result) and every name in result { group.has(name) }
-
-  var kept = group.sorted()
-  proof more_is_enough(self, group, kept)
-  candidates = kept.reversed()
-  for at, name in candidates {
-    invariant meets(self, kept) and every own in kept { candidates.has(own) }
-    invariant is_ascending(kept)
-    invariant every i in 0..at {
-      if kept.has(candidates[i]) { not meets(self, all_but(kept, [candidates[i]])) }
-    }
-
-    fewer = kept.filter(own => own != name)
-    proof more_is_enough(self, all_but(kept, [name]), fewer)
-    prove every own in kept {
-      if meets(self, all_but(fewer, [own])) { meets(self, all_but(kept, [own])) }
-    } by {
-      more_is_enough(self, all_but(fewer, [own]), all_but(kept, [own]))
-    }
-
-    if @accepts(fewer) { kept = fewer }
-  }
-
-  kept
-}
-
 pub spec fn must_overlap(rule: Rule, other: Rule) -> Bool {
   every first: List<Text> {
     every second: List<Text> {
       if meets(rule, first) and meets(other, second) { share_a_member(first, second) }
     }
   }
-}
-
-pub spec fn share_a_member(first: [Text], second: [Text]) -> Bool {
-  any name in first { second.has(name) }
-}
-
-// Whether a group is enough, and wouldn't be without any one of its members.
-pub spec fn is_minimal(rule: Rule, group: [Text]) -> Bool {
-  meets(rule, group) and every name in group { not meets(rule, all_but(group, [name])) }
 }
 
 // A majority can't split in two, whatever its weights, unless one of its seats can. A member can't,

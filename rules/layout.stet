@@ -123,20 +123,6 @@ fn Layout.hits(self, outage: Outage, name: Text) -> Bool {
     or @domains.any(domain => outage.domains.has(domain.name) and domain.members.has(name))
 }
 
-fn first_repeat(names: [Text]) -> Text? {
-  claim (result is none) == has_no_repeats(names)
-
-  var seen = Set<Text>()
-  for at, name in names {
-    invariant every other: Text { seen.has(other) == names[..at].has(other) }
-
-    if seen.has(name) { return name }
-    seen.add(name)
-  }
-
-  none
-}
-
 pub spec fn have_own_names(domains: [Domain]) -> Bool {
   domains.all_distinct(domain => domain.name)
 }

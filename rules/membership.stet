@@ -36,14 +36,6 @@ fn collect_members(rule: Rule, edit names: Set<Text>) {
   }
 }
 
-fn sorted_once(names: [Text]) -> List<Text> {
-  claim is_ascending(result) and every name: Text { result.has(name) == names.has(name) }
-
-  var sorted = names.sorted()
-  sorted.dedup()
-  sorted
-}
-
 pub spec fn mentions(rule: Rule, name: Text) -> Bool {
   match rule {
     :always_met | :never_met => false
@@ -52,13 +44,14 @@ pub spec fn mentions(rule: Rule, name: Text) -> Bool {
   }
 }
 
-pub spec fn has_no_repeats(names: [Text]) -> Bool { names.all_distinct(name => name) }
-
-// Whether names are sorted, with none twice. A group can be listed this way in only one order.
-pub spec fn is_ascending(names: [Text]) -> Bool {
-  every j in 0..names.size {
-    every i in 0..j { names[i] < names[j] }
+spec fn has_all_members(order: [Text], rule: Rule) -> Bool {
+  every name: Text {
+    if mentions(rule, name) { order.has(name) }
   }
+}
+
+spec fn are_members(names: [Text], rule: Rule) -> Bool {
+  has_no_repeats(names) and every name in names { mentions(rule, name) }
 }
 
 // How many times a rule names a member. Searches end because fixing a member lowers it.
@@ -102,6 +95,14 @@ pub proof fn the_rest_decide(rule: Rule, lost: [Text], rest: [Text]) {
       the_rest_decide(seat.rule, lost, rest)
     }
   }
+}
+
+proof fn someone_is_mentioned(rule: Rule) {
+  require not is_settled(rule)
+  claim any name: Text { mentions(rule, name) }
+
+  if rule is :member(name) { prove mentions(rule, name) }
+  if rule is :vote(vote) { someone_is_mentioned(vote.seats[0].rule) }
 }
 
 // Only `always_met` is met by nobody.

@@ -123,14 +123,6 @@ pub spec fn with_attendance(group: [Text], names: [Text], are_present: Bool) -> 
   if are_present { group + names } else { all_but(group, names) }
 }
 
-pub spec fn all_but(group: [Text], names: [Text]) -> [Text] {
-  claim every name: Text {
-    result.has(name) == (group.has(name) and not names.has(name))
-  }
-
-  group.filter(name => not names.has(name))
-}
-
 // Whether the rule mentions none of these names.
 pub spec fn are_strangers(rule: Rule, names: [Text]) -> Bool {
   every name in names { not mentions(rule, name) }

@@ -278,10 +278,6 @@ spec fn is_breach(
     and are_members(group, premise)
 }
 
-spec fn are_members(names: [Text], rule: Rule) -> Bool {
-  has_no_repeats(names) and every name in names { mentions(rule, name) }
-}
-
 spec fn is_answer(
   premise: Rule,
   goal: Rule,

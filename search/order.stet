@@ -93,17 +93,3 @@ fn next_member(rule: Rule, order: [Text]) -> Text {
   names = rule.member_set()
   order.first_where(name => names.has(name)) else panic("the order has all of a rule's members")
 }
-
-spec fn has_all_members(order: [Text], rule: Rule) -> Bool {
-  every name: Text {
-    if mentions(rule, name) { order.has(name) }
-  }
-}
-
-proof fn someone_is_mentioned(rule: Rule) {
-  require not is_settled(rule)
-  claim any name: Text { mentions(rule, name) }
-
-  if rule is :member(name) { prove mentions(rule, name) }
-  if rule is :vote(vote) { someone_is_mentioned(vote.seats[0].rule) }
-}
