@@ -96,14 +96,16 @@ fn GroupSearch.find(edit self, rule: Rule) -> List<List<Text>> {
   groups
 }
 
+// Comparing longer lists of seats, to see if a member is needless, takes longer than the search.
+const most_seats_compared = 16
+
 // If this returns true, the member that a rule was split on makes no difference to it. Searching
 // both halves would then find the same groups twice, and a vote of such members doubles that each
 // time.
 fn is_plainly_needless(if_present: Rule, if_absent: Rule) -> Bool {
   claim if result { entails(if_present, if_absent) }
 
-  // Comparing two long lists of seats takes longer than the search.
-  if if_absent is :vote(vote) and vote.seats.size > most_cases { return false }
+  if if_absent is :vote(vote) and vote.seats.size > most_seats_compared { return false }
   plainly_implies(if_present, if_absent)
 }
 

@@ -6,7 +6,7 @@ part of quorum
 
 // An expansion may have this many more groups than its rule has mentions of members. Its groups are
 // compared pair by pair, so beyond that a search is usually quicker.
-const spare_groups = 4096.0
+const spare_groups = 4096
 
 // Every sufficient group contains one of these. If `is_exact`, each of them is sufficient too.
 type Expansion { groups: List<List<Text>>, is_exact: Bool }
@@ -20,17 +20,30 @@ fn Rule.expanded_groups(self) -> List<List<Text>>? {
     are_minimal_groups(self, groups) and are_all_different(groups)
   }
 
-  (_, mentions) = tally_size(self)
-  Expansion { groups, is_exact } = expand(self, mentions + spare_groups)
+  mentions = try count_mentions(self)
+  Expansion { groups, is_exact } = expand(self, i128(mentions) + spare_groups)
 
   // If these are enough even without the parts that were taken as met, those parts never mattered.
   if not is_exact and not groups.all(group => @accepts(group)) { return none }
   groups
 }
 
+// Returns how many times a rule names a member, unless that's too large to hold.
+fn count_mentions(rule: Rule) -> Int? {
+  match rule {
+    :always_met | :never_met => 0
+    :member(_) => 1
+    :vote(vote) => {
+      var count = 0
+      for seat in vote.seats { count = try count.checked_add(try count_mentions(seat.rule)) }
+      count
+    }
+  }
+}
+
 // Any part of the rule that would take it over `most` groups is taken as met.
 // allow(deep-input): Each call enters a seat, so it goes no deeper than the rule is nested.
-fn expand(rule: Rule, most: F64) -> Expansion {
+fn expand(rule: Rule, most: i128) -> Expansion {
   claim is_expansion(rule, result) and are_reduced(result.groups)
   claim terminates
 
@@ -55,7 +68,7 @@ fn expand(rule: Rule, most: F64) -> Expansion {
     }
 
     var own = expand(seat.rule, most)
-    if F64(drafts.size) * F64(own.groups.size) > most { own = taken_as_met() }
+    if i128(drafts.size) * own.groups.size > most { own = taken_as_met() }
     is_exact = is_exact and own.is_exact
     later -= seat.weight
     spec before = drafts
@@ -63,7 +76,7 @@ fn expand(rule: Rule, most: F64) -> Expansion {
     proof a_seat_is_added(vote, at, own, later, before, grown)
     proof finished_drafts_are_enough(vote, at + 1, grown)
     drafts = move_finished(grown, edit groups)
-    if F64(groups.size + drafts.size) > most { return taken_as_met() }
+    if groups.size + drafts.size > most { return taken_as_met() }
   }
 
   // Spare groups are dropped at each level, since they would multiply at the next.

@@ -14,6 +14,9 @@ const levels_taken_apart = 6
 // Checking each case of one rule against each of another is slower than a search if there are many.
 const most_cases = 16
 
+// Pools give an exact answer, but up to this many seats are compared sooner one by one.
+const most_seats_without_pools = 16
+
 // If this returns true, `premise` implies `goal`. False says nothing.
 fn plainly_implies(premise: Rule, goal: Rule) -> Bool {
   claim if result { entails(premise, goal) }
@@ -32,10 +35,9 @@ fn implies_within(premise: Rule, goal: Rule, levels: Size) -> Bool {
   if premise is :never_met or goal is :always_met { return true }
   if premise is :member(name) and goal is :member(other) { return name == other }
 
-  // Pools give an exact answer, but a few seats are compared sooner one by one.
   if premise is :vote(given)
       and goal is :vote(wanted)
-      and max(given.seats.size, wanted.seats.size) > most_cases
+      and max(given.seats.size, wanted.seats.size) > most_seats_without_pools
       and cheapest_by_pools(given, wanted.seats) is some(cheapest) {
     return cheapest.cost >= wanted.needed
   }
