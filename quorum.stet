@@ -17,7 +17,7 @@ part questions/groups, questions/implication, questions/losses, questions/overla
 part questions/margin, questions/outage_overlap, questions/survival
 
 // The private searches that answer them. Each is exact, and can take exponential time.
-part search/breach, search/order
+part search/breach, search/budget, search/order
 
 // These only make the searches quick, by answering at once for rules of certain shapes.
 part shortcuts/exchange, shortcuts/expansion, shortcuts/exposure, shortcuts/knapsack

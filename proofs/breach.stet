@@ -24,13 +24,13 @@ spec fn is_without(rule: Rule, names: [Text], rest: Rule) -> Bool {
 
 // Only an outage's single members can hit someone who isn't exposed.
 proof fn only_hit_alone(names: [Text], domains: [Domain], budget: Budget, outage: Outage) {
-  require fits(domains, budget, outage)
+  require is_within_budget_counting_only(domains, budget, outage)
   require not can_be_hit(names, domains, budget)
   claim every name in names { is_hit(domains, outage, name) == outage.members.has(name) }
 }
 
 proof fn only_afforded_domains_fail(domains: [Domain], budget: Budget, outage: Outage) {
-  require fits(domains, budget, outage)
+  require is_within_budget_counting_only(domains, budget, outage)
   claim every domain in domains {
     if outage.domains.has(domain.name) { budget.affords(:domains(domain.kind)) }
   }
@@ -155,7 +155,7 @@ spec fn is_safe_if_it_fails(premise: Rule, goal: Rule, domains: [Domain], budget
   domains.size >= 1 and every outage: Outage {
     every group: List<Text> {
       if outage.domains.has(domains[0].name)
-          and fits(domains, budget, outage)
+          and is_within_budget_counting_only(domains, budget, outage)
           and meets(premise, group) {
         meets(goal, unhit(group, domains, outage))
       }
@@ -179,7 +179,7 @@ proof fn safe_if_it_fails(
   prove every outage: Outage {
     every group: List<Text> {
       if outage.domains.has(domains[0].name)
-          and fits(domains, budget, outage)
+          and is_within_budget_counting_only(domains, budget, outage)
           and meets(premise, group) {
         meets(goal, unhit(group, domains, outage))
       }
@@ -230,7 +230,9 @@ spec fn is_safe_if_hit(
 ) -> Bool {
   every outage: Outage {
     every group: List<Text> {
-      if outage.members.has(name) and fits(domains, budget, outage) and meets(premise, group) {
+      if outage.members.has(name)
+          and is_within_budget_counting_only(domains, budget, outage)
+          and meets(premise, group) {
         meets(goal, unhit(group, domains, outage))
       }
     }
@@ -252,7 +254,9 @@ proof fn safe_if_hit(
 
   prove every outage: Outage {
     every group: List<Text> {
-      if outage.members.has(name) and fits(domains, budget, outage) and meets(premise, group) {
+      if outage.members.has(name)
+          and is_within_budget_counting_only(domains, budget, outage)
+          and meets(premise, group) {
         meets(goal, unhit(group, domains, outage))
       }
     }
@@ -292,7 +296,7 @@ proof fn safe_in_each_case(
 
   prove every outage: Outage {
     every group: List<Text> {
-      if fits(domains, budget, outage) and meets(premise, group) {
+      if is_within_budget_counting_only(domains, budget, outage) and meets(premise, group) {
         meets(goal, unhit(group, domains, outage))
       }
     }
@@ -345,7 +349,8 @@ proof fn reordering_is_ignored(
   }
 
   prove every outage: Outage {
-    fits(domains, budget, outage) == fits(reordered, budget, outage)
+    is_within_budget_counting_only(domains, budget, outage)
+      == is_within_budget_counting_only(reordered, budget, outage)
   }
 
   prove every outage: Outage {
@@ -389,7 +394,7 @@ proof fn other_domains_are_ignored(
   } else {
     prove every outage: Outage {
       every group: List<Text> {
-        if fits(domains, budget, outage) and meets(premise, group) {
+        if is_within_budget_counting_only(domains, budget, outage) and meets(premise, group) {
           meets(goal, unhit(group, domains, outage))
         }
       }
@@ -440,13 +445,4 @@ proof fn no_more_than_named(domains: [Domain], outage: Outage) {
     domain => domain.name,
     outage.domains,
   )
-}
-
-proof fn an_allowed_outage_fits(domains: [Domain], budget: Budget, outage: Outage) {
-  require have_own_names(domains),
-    is_allowed(domains, budget.allowance, outage),
-    outage.size() <= budget.total
-  claim fits(domains, budget, outage)
-
-  no_more_than_named(domains, outage)
 }

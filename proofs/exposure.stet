@@ -15,7 +15,7 @@ spec fn withstands(
 ) -> Bool {
   every outage: Outage {
     every group: List<Text> {
-      if fits(domains, budget, outage)
+      if is_within_budget_counting_only(domains, budget, outage)
           and has_turnout(group, rule, turnout)
           and meets(stricter, group) {
         meets(rule, unhit(group, domains, outage))
@@ -39,7 +39,8 @@ proof fn seats_withstand(
 
   claim every outage: Outage {
     every group: List<Text> {
-      if fits(domains, budget, outage) and has_turnout(group, :vote(vote), turnout) {
+      if is_within_budget_counting_only(domains, budget, outage)
+          and has_turnout(group, :vote(vote), turnout) {
         support(seats, group) <= support(vote.seats, unhit(group, domains, outage))
       }
     }
@@ -218,7 +219,7 @@ spec fn count_in(exposures: [Exposure], outage: Outage, counted: Counted) -> Int
 }
 
 // Whether the exposures that an outage has are within the budget.
-spec fn are_within(exposures: [Exposure], budget: Budget, outage: Outage) -> Bool {
+spec fn exposures_keep_budget(exposures: [Exposure], budget: Budget, outage: Outage) -> Bool {
   exposures.count(own => is_in(own, outage)) <= budget.total and every counted: Counted {
     count_in(exposures, outage, counted) <= budget.allowance.count(counted)
   }
@@ -237,7 +238,7 @@ spec fn are_exposures_of(exposures: [Exposure], domains: [Domain], names: [Text]
   }
 }
 
-proof fn exposures_fit(
+proof fn exposures_cost_no_more(
   exposures: [Exposure],
   domains: [Domain],
   names: [Text],
@@ -246,8 +247,8 @@ proof fn exposures_fit(
 ) {
   require are_exposures_of(exposures, domains, names),
     has_no_repeats(names),
-    fits(domains, budget, outage)
-  claim are_within(exposures, budget, outage)
+    is_within_budget_counting_only(domains, budget, outage)
+  claim exposures_keep_budget(exposures, budget, outage)
 
   pigeonhole(names.filter(name => outage.members.has(name)), name => name, outage.members)
 }

@@ -114,11 +114,9 @@ fn Rule.search_for_stoppage(self, layout: Layout, budget: Budget) -> Outage? {
 
   breach = find_breach(everyone, self, layout, budget) else {
     prove every outage: Outage {
-      if is_allowed(domains, budget.allowance, outage) and outage.size() <= budget.total {
-        not stops(outage, self, domains)
-      }
+      if is_within_budget(domains, budget, outage) { not stops(outage, self, domains) }
     } by {
-      an_allowed_outage_fits(domains, budget, outage)
+      counting_less_keeps_the_budget(domains, budget, outage)
     }
 
     return none
@@ -138,10 +136,6 @@ spec fn is_stoppage(rule: Rule, domains: [Domain], budget: Budget, found: Outage
       if is_within_budget(domains, budget, outage) { not stops(outage, rule, domains) }
     }
   }
-}
-
-spec fn is_within_budget(domains: [Domain], budget: Budget, outage: Outage) -> Bool {
-  is_allowed(domains, budget.allowance, outage) and outage.size() <= budget.total
 }
 
 // Whether those who aren't hit aren't enough.

@@ -7,21 +7,6 @@ part of quorum
 
 type Breach { outage: Outage = Outage {}, group: List<Text> = [] }
 
-// What an outage may still have. `total` limits its domains and single members, counted together.
-type Budget { allowance: Allowance, total: Count = Int.max_value() }
-
-fn Budget.affords(self, counted: Counted) -> Bool { @total > 0 and @allowance.count(counted) > 0 }
-
-fn Budget.after(self, counted: Counted) -> Budget {
-  proved require @affords(counted)
-  claim is_after(self, counted, result)
-
-  Budget {
-    allowance: @allowance.with_count(counted, @allowance.count(counted) - 1),
-    total: @total - 1,
-  }
-}
-
 // Whether a domain can still fail, and has any of these members.
 fn can_hit(domain: Domain, names: [Text], budget: Budget) -> Bool {
   budget.affords(:domains(domain.kind)) and domain.members.any(name => names.has(name))
@@ -214,7 +199,7 @@ fn BreachSearch.find_by_losses(self, stage: Stage, names: List<Text>) -> Breach?
   spec domains = @domains[at..]
   prove every outage: Outage {
     every group: List<Text> {
-      if fits(domains, budget, outage) and meets(premise, group) {
+      if is_within_budget_counting_only(domains, budget, outage) and meets(premise, group) {
         survives(goal, outage.members) == meets(goal, unhit(group, domains, outage))
       }
     }
@@ -240,18 +225,11 @@ fn needs_everyone(rule: Rule) -> Bool {
   vote.is_all() and vote.seats.all(seat => needs_everyone(seat.rule))
 }
 
-// Whether an outage is within the budget, counting only these domains.
-spec fn fits(domains: [Domain], budget: Budget, outage: Outage) -> Bool {
-  is_allowed(domains, budget.allowance, outage)
-    and domains.count(domain => outage.domains.has(domain.name)) + outage.members.size
-      <= budget.total
-}
-
 // Whether there's no breach.
 spec fn is_safe(premise: Rule, goal: Rule, domains: [Domain], budget: Budget) -> Bool {
   every outage: Outage {
     every group: List<Text> {
-      if fits(domains, budget, outage) and meets(premise, group) {
+      if is_within_budget_counting_only(domains, budget, outage) and meets(premise, group) {
         meets(goal, unhit(group, domains, outage))
       }
     }
@@ -270,8 +248,7 @@ spec fn is_breach(
 ) -> Bool {
   meets(premise, group)
     and not meets(goal, unhit(group, domains, outage))
-    and is_allowed(domains, budget.allowance, outage)
-    and outage.size() <= budget.total
+    and is_within_budget(domains, budget, outage)
     and names_only(domains, outage)
     and has_no_repeats(outage.domains)
     and are_members(outage.members, premise)

@@ -51,7 +51,9 @@ fn Rule.fortified(self, domains: [Domain], budget: Budget, turnout: Turnout) -> 
     :member(name) => {
       if budget.affords(:members) or is_exposed([name], domains, budget) { return :never_met }
       prove every outage: Outage {
-        if fits(domains, budget, outage) { not is_hit(domains, outage, name) }
+        if is_within_budget_counting_only(domains, budget, outage) {
+          not is_hit(domains, outage, name)
+        }
       }
 
       return self
@@ -89,7 +91,8 @@ fn weight_at_risk(vote: Vote, domains: [Domain], budget: Budget, turnout: Turnou
   claim if result is some(at_risk) {
     every outage: Outage {
       every group: List<Text> {
-        if fits(domains, budget, outage) and has_turnout(group, :vote(vote), turnout) {
+        if is_within_budget_counting_only(domains, budget, outage)
+            and has_turnout(group, :vote(vote), turnout) {
           support(vote.seats, group) - support(vote.seats, unhit(group, domains, outage)) <= at_risk
         }
       }
@@ -101,13 +104,14 @@ fn weight_at_risk(vote: Vote, domains: [Domain], budget: Budget, turnout: Turnou
   most = try most_weight(all, budget)
   prove every outage: Outage {
     every group: List<Text> {
-      if fits(domains, budget, outage) and has_turnout(group, :vote(vote), turnout) {
+      if is_within_budget_counting_only(domains, budget, outage)
+          and has_turnout(group, :vote(vote), turnout) {
         whole * (support(vote.seats, group) - support(vote.seats, unhit(group, domains, outage)))
           <= most
       }
     }
   } by {
-    exposures_fit(all, domains, names, budget, outage)
+    exposures_cost_no_more(all, domains, names, budget, outage)
     shares_cover_weight(
       vote.seats,
       losses(domains, names, outage),
@@ -203,7 +207,7 @@ fn share(rule: Rule, lost: [Text], turnout: Turnout) -> i128 {
 fn most_weight(exposures: [Exposure], budget: Budget) -> Needed? {
   claim if result is some(most) {
     every outage: Outage {
-      if are_within(exposures, budget, outage) { weight_in(exposures, outage) <= most }
+      if exposures_keep_budget(exposures, budget, outage) { weight_in(exposures, outage) <= most }
     }
   }
 
@@ -224,7 +228,7 @@ fn most_weight(exposures: [Exposure], budget: Budget) -> Needed? {
   var most: Needed = try base_price.checked_mul(budget.total)
   for at, counted in counts {
     invariant every outage: Outage {
-      if are_within(exposures, budget, outage) {
+      if exposures_keep_budget(exposures, budget, outage) {
         weight_above(exposures, outage, counts[..at], base_price) + base_price * budget.total
           <= most
       }
@@ -235,7 +239,7 @@ fn most_weight(exposures: [Exposure], budget: Budget) -> Needed? {
     places = try (price - base_price).checked_mul(count)
     above = try weight_above_price(exposures, counted, price)
     prove every outage: Outage {
-      if are_within(exposures, budget, outage) {
+      if exposures_keep_budget(exposures, budget, outage) {
         weight_above(exposures, outage, counts[..at] + [counted], base_price)
           <= weight_above(exposures, outage, counts[..at], base_price) + places + above
       }
@@ -247,7 +251,7 @@ fn most_weight(exposures: [Exposure], budget: Budget) -> Needed? {
   }
 
   prove every outage: Outage {
-    if are_within(exposures, budget, outage) { weight_in(exposures, outage) <= most }
+    if exposures_keep_budget(exposures, budget, outage) { weight_in(exposures, outage) <= most }
   } by {
     the_base_price_limits_weight(exposures, outage, counts, base_price, budget.total)
   }
