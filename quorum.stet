@@ -17,14 +17,15 @@ part questions/groups, questions/implication, questions/losses, questions/overla
 part questions/margin, questions/outage_overlap, questions/survival
 
 // The private searches that answer them. Each is exact, and can take exponential time.
-part search/breach, search/budget, search/order
+part search/breach, search/budget, search/counterexample, search/groups, search/order
+part search/shortest, search/stoppage
 
 // These only make the searches quick, by answering at once for rules of certain shapes.
 part shortcuts/exchange, shortcuts/expansion, shortcuts/exposure, shortcuts/knapsack
 part shortcuts/plain_implication, shortcuts/pools
 
 // The longer proofs, each named for the file that it's about. None of this runs.
-part proofs/breach, proofs/expansion, proofs/exposure, proofs/pools, proofs/spread, proofs/survival
+part proofs/breach, proofs/expansion, proofs/exposure, proofs/pools, proofs/spread, proofs/stoppage
 
 // A rule is a plain value. `==` compares how two rules are written.
 pub type Rule = always_met | never_met | member(Text) | vote(Vote)
