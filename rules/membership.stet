@@ -65,6 +65,13 @@ pub spec fn mention_count(rule: Rule) -> Int {
   }
 }
 
+// How many votes a rule has. Entering a seat lowers it.
+spec fn vote_count(rule: Rule) -> Int {
+  claim result >= 0
+
+  if rule is :vote(vote) { 1 + vote.seats.sum(seat => vote_count(seat.rule)) } else { 0 }
+}
+
 // A group can do without the names that a rule doesn't mention.
 pub proof fn only_members_count(rule: Rule, group: [Text], other: [Text]) {
   require every name in group {

@@ -4,11 +4,75 @@ part of quorum
 type ShortestSearch { order: List<Text>, known: Map<Rule, List<Text>?> = Map() }
   claim every rule, group in @known { is_shortest(rule, group) }
 
+// A way to find a vote's shortest group.
+type Method = best_seat | knapsack | shared_first(Set<Text>) | pools(List<Text>) | each_member
+
 // Each shared member who's fixed out of turn can double the search.
 const few_shared_members = 8
 
+// Returns the first method that suits a vote. Their order also decides which of several equally
+// short groups is shown.
+fn choose_method(vote: Vote) -> Method {
+  claim match result {
+    :best_seat => vote.is_any()
+    :knapsack => are_disjoint(vote.seats)
+    :shared_first(shared) => every name in shared { mentions(:vote(vote), name) }
+    :pools(group) => is_shortest(:vote(vote), group)
+    :each_member => true
+  }
+
+  claim terminates
+  decreases (vote_count(:vote(vote)), 1)
+
+  // Seats that share no members can each be answered for alone.
+  shared = shared_members(vote)
+  if shared.is_empty() {
+    return if vote.is_any() { :best_seat } else { :knapsack }
+  }
+
+  // If only a few members tie the seats together, fixing those first soon parts them.
+  if shared.size <= few_shared_members { return :shared_first(shared) }
+
+  // If any one seat will do, it doesn't matter whom they share. But a seat that isn't easy is
+  // better searched along with the others, since a short group for one of those cuts it short.
+  if vote.is_any() and has_easy_seats(vote) { return :best_seat }
+
+  // A rule with a limit has seats that share whole sites, and is answered a site at a time.
+  if shortest_by_pools(vote) is some(group) { return :pools(group) }
+
+  // This suits any vote, but can take exponential time.
+  :each_member
+}
+
+// Whether a rule's shortest group is sure to be found soon.
+fn is_easy_for_shortest(rule: Rule) -> Bool {
+  claim terminates
+  decreases (vote_count(rule), 2)
+
+  :vote(vote) = rule else return true
+
+  // Easy seats make such a vote easy whichever method it gets, and choosing one is costly if they
+  // nest deeply.
+  if vote.is_any() { return has_easy_seats(vote) or is_small(rule) }
+
+  is_small(rule) or match choose_method(vote) {
+    :best_seat | :knapsack | :shared_first(_) => has_easy_seats(vote)
+    :pools(_) => true
+    :each_member => false
+  }
+}
+
+fn has_easy_seats(vote: Vote) -> Bool {
+  claim terminates
+  decreases (vote_count(:vote(vote)), 0)
+
+  vote.seats.all(seat => is_easy_for_shortest(seat.rule))
+}
+
 // A rule with no more members than this is soon searched, however awkward it is.
 const few_members = 16
+
+fn is_small(rule: Rule) -> Bool { rule.member_set().size <= few_members }
 
 // allow(deep-input): Each call fixes a member or enters a seat, so the rule's size limits the depth.
 fn ShortestSearch.find(edit self, rule: Rule) -> List<Text>? {
@@ -26,30 +90,26 @@ fn ShortestSearch.find(edit self, rule: Rule) -> List<Text>? {
 
   if @known.get(rule) is some(group) { return copy group }
 
-  shared = shared_members(vote)
-  best = if shared.is_empty() {
-    @find_by_seats(vote)
-  } else if shared.size <= few_shared_members {
-    // If only a few members tie the seats together, fixing those first soon parts them.
-    first = @order.first_where(name => shared.has(name))
-    @find_by_member(rule, first else next_member(rule, @order))
-  } else if vote.is_any() and vote.seats.all(seat => is_easy(seat.rule)) {
-    @find_by_seats(vote)
-  } else if shortest_by_pools(vote) is some(group) {
-    group
-  } else {
-    @find_by_member(rule, next_member(rule, @order))
+  best: List<Text>? = match choose_method(vote) {
+    :best_seat => pick_shortest(vote, @find_for_each_seat(vote))
+    :knapsack => join_shortest(vote, @find_for_each_seat(vote))
+    :shared_first(shared) => {
+      first = @order.first_where(name => shared.has(name))
+      @find_by_member(rule, first else next_member(rule, @order))
+    }
+    :pools(group) => group
+    :each_member => @find_by_member(rule, next_member(rule, @order))
   }
 
   @known[rule] = best
   best
 }
 
-// Answers for each seat alone, which is enough if they share no members, or if any one will do.
-fn ShortestSearch.find_by_seats(edit self, vote: Vote) -> List<Text>? {
+// Returns a shortest group for each of a vote's seats.
+fn ShortestSearch.find_for_each_seat(edit self, vote: Vote) -> List<List<Text>> {
   proved require has_all_members(@order, :vote(vote))
-  proved require are_disjoint(vote.seats) or vote.is_any()
-  claim is_shortest(:vote(vote), result)
+  claim result.size == vote.seats.size
+  claim every at, seat in vote.seats { is_shortest(seat.rule, result[at]) }
   claim terminates
   decreases (mention_count(:vote(vote)), 0)
 
@@ -62,7 +122,7 @@ fn ShortestSearch.find_by_seats(edit self, vote: Vote) -> List<Text>? {
     groups.push(@find(seat.rule) else panic("a seat that isn't settled can be met"))
   }
 
-  if vote.is_any() { pick_shortest(vote, groups) } else { join_shortest(vote, groups) }
+  groups
 }
 
 // Picks the shortest of `groups`, which has a shortest group for each seat.
@@ -73,15 +133,6 @@ fn pick_shortest(vote: Vote, groups: [List<Text>]) -> List<Text>? {
 
   at = try groups.find_min_by(group => group.size)
   copy groups[at]
-}
-
-// Whether a rule's shortest group is sure to be found soon. A seat that isn't easy is better
-// searched along with the others, since a short group for one of those cuts its search short.
-fn is_easy(rule: Rule) -> Bool {
-  :vote(vote) = rule else return true
-  comes_apart = vote.is_any() or shared_members(vote).size <= few_shared_members
-  if comes_apart and vote.seats.all(seat => is_easy(seat.rule)) { return true }
-  rule.member_set().size <= few_members or shortest_by_pools(vote) is not none
 }
 
 // Returns a shortest group for a vote whose members fall into pools, as in a rule with a limit.

@@ -1,7 +1,9 @@
 // The search for an outage that stops a rule.
 part of quorum
 
-// Returns an outage within the budget that stops the rule, if there is one.
+// Returns an outage within the budget that stops the rule, if there is one. A sharded rule is asked
+// about one seat at a time, since a search of the whole would try the outages of unrelated shards
+// in every combination. Any other rule is searched whole.
 // allow(deep-input): Each call enters a seat, so it goes no deeper than the rule is nested.
 fn Rule.find_stoppage(self, layout: Layout, budget: Budget) -> Outage? {
   claim is_stoppage(self, layout.domains, budget, result)
@@ -34,14 +36,20 @@ fn Rule.find_stoppage(self, layout: Layout, budget: Budget) -> Outage? {
   none
 }
 
-// Whether a vote needs all of several votes, each of which is soon answered for by itself.
+// Whether a vote needs all of several votes, each of which is soon answered for by itself. If it
+// has only members' seats, its weights answer for them all at once.
 fn is_sharded(vote: Vote) -> Bool {
   claim if result { vote.is_all() }
 
-  vote.is_all() and not vote.is_flat() and vote.seats.all(seat => match seat.rule {
-    :vote(own) => own.is_flat() or is_sharded(own) or seat.rule.member_set().size <= few_members
-    else => true
-  })
+  vote.is_all() and not vote.is_flat() and vote.seats.all(seat => is_easy_for_outages(seat.rule))
+}
+
+// Whether the search for an outage that stops a rule is likely to end soon.
+// `is_easy_for_shortest` also counts pools, and seats that share few members or none. Those only
+// help if members are lost one by one, as a domain can hit several seats, or just some of a pool.
+fn is_easy_for_outages(rule: Rule) -> Bool {
+  :vote(vote) = rule else return true
+  vote.is_flat() or is_sharded(vote) or is_small(rule)
 }
 
 // Tries the outages against the whole rule at once.

@@ -119,9 +119,3 @@ fn implies_a_deciding_seat(premise: Rule, goal: Vote, levels: Size) -> Bool {
 
   goal.seats.any(seat => seat.weight >= goal.needed and implies_within(premise, seat.rule, levels))
 }
-
-spec fn vote_count(rule: Rule) -> Int {
-  claim result >= 0
-
-  if rule is :vote(vote) { 1 + vote.seats.sum(seat => vote_count(seat.rule)) } else { 0 }
-}
