@@ -67,29 +67,20 @@ fn BreachSearch.find(edit self, stage: Stage) -> Breach? {
   proof nobody_is_not_enough(goal)
   if premise is :always_met { return Breach {} }
 
-  // The group may as well have all who only help the premise, and none who only help the goal.
+  // Those whom just one of the rules mentions only have to be tried one way.
   in_premise = premise.member_set()
   in_goal = goal.member_set()
   helpers = in_premise.difference(in_goal).into_list()
-  if not helpers.is_empty() {
-    next = Stage { ..copy stage, premise: premise.with_present(helpers) }
-    found = @find(next)
-    proof helpers_may_join(premise, next.premise, helpers, goal, @domains[at..], budget, found)
-    breach = try found
-    return Breach { ..breach, group: breach.group + helpers }
-  }
-
+  if not helpers.is_empty() { return @find_with_helpers(stage, helpers) }
   spoilers = in_goal.difference(in_premise).into_list()
-  if not spoilers.is_empty() {
-    next = Stage { ..copy stage, goal: goal.with_absent(spoilers) }
-    found = @find(next)
-    proof spoilers_may_leave(premise, goal, next.goal, spoilers, @domains[at..], budget, found)
-    return found
-  }
+  if not spoilers.is_empty() { return @find_without_spoilers(stage, spoilers) }
 
+  // Before it branches, the search looks for an earlier answer, or one from the weights alone.
   if @cleared.has(stage) { return none }
   if is_plainly_safe(premise, goal, @domains[at..], budget) { return none }
 
+  // The next member's domains are decided before the member is. If no domain matters any more, the
+  // search for a shortest blocking group may do the rest, and that has more ways to be quick.
   name = next_member(premise, @order)
   names = goal.members()
   found = if is_exposed([name], @domains[at..], budget) {
@@ -102,6 +93,39 @@ fn BreachSearch.find(edit self, stage: Stage) -> Breach? {
   }
 
   if found is none { @cleared.put(stage) }
+  found
+}
+
+// The group may as well have all who only help the premise.
+fn BreachSearch.find_with_helpers(edit self, stage: Stage, helpers: List<Text>) -> Breach? {
+  proved require has_all_members(@order, stage.premise) and stage.at <= @domains.size
+  proved require helpers.size > 0 and are_members(helpers, stage.premise)
+  proved require are_strangers(stage.goal, helpers)
+  claim is_answer(stage.premise, stage.goal, @domains[stage.at..], stage.budget, result)
+  claim terminates
+  decreases (mention_count(stage.premise) + mention_count(stage.goal), @domains.size - stage.at, 0)
+
+  Stage { premise, goal, at, budget } = stage
+  next = Stage { ..copy stage, premise: premise.with_present(helpers) }
+  found = @find(next)
+  proof helpers_may_join(premise, next.premise, helpers, goal, @domains[at..], budget, found)
+  breach = try found
+  Breach { ..breach, group: breach.group + helpers }
+}
+
+// It may as well leave out all who only help the goal.
+fn BreachSearch.find_without_spoilers(edit self, stage: Stage, spoilers: List<Text>) -> Breach? {
+  proved require has_all_members(@order, stage.premise) and stage.at <= @domains.size
+  proved require spoilers.size > 0 and are_members(spoilers, stage.goal)
+  proved require are_strangers(stage.premise, spoilers)
+  claim is_answer(stage.premise, stage.goal, @domains[stage.at..], stage.budget, result)
+  claim terminates
+  decreases (mention_count(stage.premise) + mention_count(stage.goal), @domains.size - stage.at, 0)
+
+  Stage { premise, goal, at, budget } = stage
+  next = Stage { ..copy stage, goal: goal.with_absent(spoilers) }
+  found = @find(next)
+  proof spoilers_may_leave(premise, goal, next.goal, spoilers, @domains[at..], budget, found)
   found
 }
 
