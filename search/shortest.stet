@@ -5,33 +5,32 @@ type ShortestSearch { order: List<Text>, known: Map<Rule, List<Text>?> = Map() }
   claim every rule, group in @known { is_shortest(rule, group) }
 
 // A way to find a vote's shortest group.
-type Method = best_seat | knapsack | shared_first(Set<Text>) | pools(List<Text>) | each_member
+type Method = best_seat | knapsack | shared_first | pools(List<Text>) | each_member
 
 // Each shared member who's fixed out of turn can double the search.
 const few_shared_members = 8
 
 // Returns the first method that suits a vote. Their order also decides which of several equally
 // short groups is shown.
-fn choose_method(vote: Vote) -> Method {
+fn choose_method(vote: Vote, shared: Set<Text>) -> Method {
+  proved require are_shared(shared, vote)
   claim match result {
     :best_seat => vote.is_any()
     :knapsack => are_disjoint(vote.seats)
-    :shared_first(shared) => every name in shared { mentions(:vote(vote), name) }
     :pools(group) => is_shortest(:vote(vote), group)
-    :each_member => true
+    :shared_first | :each_member => true
   }
 
   claim terminates
   decreases (vote_count(:vote(vote)), 1)
 
   // Seats that share no members can each be answered for alone.
-  shared = shared_members(vote)
   if shared.is_empty() {
     return if vote.is_any() { :best_seat } else { :knapsack }
   }
 
   // If only a few members tie the seats together, fixing those first soon parts them.
-  if shared.size <= few_shared_members { return :shared_first(shared) }
+  if shared.size <= few_shared_members { return :shared_first }
 
   // If any one seat will do, it doesn't matter whom they share. But a seat that isn't easy is
   // better searched along with the others, since a short group for one of those cuts it short.
@@ -55,8 +54,9 @@ fn is_easy_for_shortest(rule: Rule) -> Bool {
   // nest deeply.
   if vote.is_any() { return has_easy_seats(vote) or is_small(rule) }
 
-  is_small(rule) or match choose_method(vote) {
-    :best_seat | :knapsack | :shared_first(_) => has_easy_seats(vote)
+  Sharing { member_count, shared } = sharing_in(vote)
+  member_count <= few_members or match choose_method(vote, shared) {
+    :best_seat | :knapsack | :shared_first => has_easy_seats(vote)
     :pools(_) => true
     :each_member => false
   }
@@ -90,10 +90,11 @@ fn ShortestSearch.find(edit self, rule: Rule) -> List<Text>? {
 
   if @known.get(rule) is some(group) { return copy group }
 
-  best: List<Text>? = match choose_method(vote) {
+  shared = sharing_in(vote).shared
+  best: List<Text>? = match choose_method(vote, shared) {
     :best_seat => pick_shortest(vote, @find_for_each_seat(vote))
     :knapsack => join_shortest(vote, @find_for_each_seat(vote))
-    :shared_first(shared) => {
+    :shared_first => {
       first = @order.first_where(name => shared.has(name))
       @find_by_member(rule, first else next_member(rule, @order))
     }

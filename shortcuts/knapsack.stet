@@ -4,10 +4,11 @@
 // knapsack problem. It's solved by the size of the group, so uneven weights take no longer.
 part of quorum
 
-// Returns the members whom more than one of a vote's seats mention.
-fn shared_members(vote: Vote) -> Set<Text> {
-  claim every name in result { mentions(:vote(vote), name) }
-  claim if result.is_empty() { are_disjoint(vote.seats) }
+// How many members a vote has, and those whom more than one of its seats mention.
+type Sharing { member_count: Size, shared: Set<Text> }
+
+fn sharing_in(vote: Vote) -> Sharing {
+  claim are_shared(result.shared, vote)
 
   var seen = Set<Text>(), shared = Set<Text>()
   for at, seat in vote.seats {
@@ -20,7 +21,7 @@ fn shared_members(vote: Vote) -> Set<Text> {
     seen.add_all(names)
   }
 
-  shared
+  Sharing { member_count: seen.size, shared }
 }
 
 // Joins some of `groups`, which has a shortest group for each seat, into one for the whole vote.
@@ -105,6 +106,12 @@ spec fn is_limit(row: [i128], seats: [Seat]) -> Bool {
   row.size >= 1 and every group: List<Text> {
     every size in min(group.size, row.size - 1)..row.size { support(seats, group) <= row[size] }
   }
+}
+
+// Whether these are some of a vote's members, and are none only if its seats share nobody.
+spec fn are_shared(shared: Set<Text>, vote: Vote) -> Bool {
+  (every name in shared { mentions(:vote(vote), name) })
+    and if shared.is_empty() { are_disjoint(vote.seats) }
 }
 
 spec fn are_disjoint(seats: [Seat]) -> Bool {
