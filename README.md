@@ -1,8 +1,23 @@
 # quorum
-A Stet package for rules about which groups are enough, such as "two of these three sites, each by
-its own majority". Rules are plain values that you can nest, compare and ask questions about.
+This is a Stet package for rules about which groups are enough, such as "two of these three sites,
+each by its own majority". Replicated stores and committees both depend on such rules, and it's hard to
+tell by eye whether one is safe.
 
-Add it to a project with `stet add PATH/TO/THIS/FOLDER me/quorum`, and then:
+You build a rule as a plain value, and then ask questions about it. The package can list its smallest
+sufficient groups, say how many members or sites it can lose, and check that two rules always share a
+member, so that every read sees the last write. When a check fails, it shows you the groups or the
+outage that break it.
+
+## Try it
+You need `stet`, and a copy of this package's folder. In an empty folder, make a program and add the
+package to it, with the path of your copy in place of `../quorum`:
+
+```sh
+stet new . tool empty
+stet add ../quorum me/quorum
+```
+
+Replace src/main.stet with this program, which checks a store that has three sites of three servers:
 
 ```stet
 import me/quorum { any_of, majority, members }
@@ -15,25 +30,86 @@ fn main() {
   ]
 
   writes = majority(sites)
-  Console.print("{writes.accepts(["e1", "e2", "n1", "n3"])}")  // true
-  Console.print("{writes.minimal_groups().size}")  // 27
-  Console.print("{writes.losses_survived()}")  // up_to(3)
-  Console.print("{writes.with_absent(["n1", "n2", "e3"])}")  // 2 of (2 of (e1, e2), 2 of (w1, w2, w3))
+  Console.print("{writes.accepts(["e1", "e2", "n1", "n3"])}")
+  Console.print("{writes.minimal_groups().size}")
+  Console.print("{writes.losses_survived()}")
+  Console.print("{writes.with_absent(["n1", "n2", "e3"])}")
 
   // Is it safe to read from just one site?
   match any_of(sites).overlap(writes) {
     :always => Console.print("yes")
     :separate(readers, writers) =>
-      Console.print("no: {readers.join(" ")} miss {writers.join(" ")}")  // no: e1 e2 miss n1 n2 w1 w2
+      Console.print("no: {readers.join(" ")} miss {writers.join(" ")}")
   }
 }
 ```
 
-demo/main.stet is a longer example. To ask whether a rule survives "any one site and one more
-server", see [Members who fail together](#members-who-fail-together). For "any three, with no more
-than two from one site", see [No more than so many from one site](#no-more-than-so-many-from-one-site).
+Then `stet run` prints:
 
-## The calls
+```text
+true
+27
+up_to(3)
+2 of (2 of (e1, e2), 2 of (w1, w2, w3))
+no: e1 e2 miss n1 n2 w1 w2
+```
+
+So those four servers are enough for a write, and are one of 27 smallest groups. Writes survive the loss
+of any three servers. The fourth line is what a write still needs with n1, n2 and e3 down. The last says
+that it isn't safe to read from one site, and shows a read that would miss a write.
+
+The two later examples run in the same way, and demo/main.stet is a longer one.
+
+## What's proved, and what's only tested
+What each answer means is proved for all rules, groups and layouts. The three sections on the calls each
+end with just what's proved of them. It's also proved that no sum of weights overflows. Given enough
+time, memory and stack, each search ends, and doesn't panic except in the check for a kind that no domain
+has.
+
+The proofs don't say how long a call takes, or that it won't run out of memory or stack. They take your
+layout as you wrote it, so they don't catch a mistyped member or kind in a domain. And they rely on what
+Stet's standard library claims of its sets and sorts.
+
+A caller's mistakes are checked at run time, and tests try each. A negative weight, count or threshold
+panics where it's given. The mistakes that you can make with outages and limits are listed with those
+calls.
+
+These things are only tested:
+- `members()` lists names in the order in which they first appear.
+- A rule is simplified as it's built, which decides whether it still mentions each name that you gave,
+  such as those in a seat of weight 0. The proofs cover this only in part.
+- Rules and answers print as they're shown here.
+- Layouts, allowances, kinds and calls of `spread_at_least` are accepted if they have no mistake in them.
+- Repeats and strangers in a domain don't change which of several equally good outages is shown.
+- Large rules of the usual shapes are answered quickly. The tests draw weighted sites, head counts, votes
+  by stake, stores of shards, sites with a limit, written lists, and rules with a huge part that never
+  matters.
+
+The tests also compare the answers with a plain model that tries every group of six people. Its
+rules are drawn at random, with weights from 0 to the largest Int, and with limits, duals,
+substitutions and fixed members at any level. For outages, it tries every one that a drawn layout of up
+to five domains allows.
+
+## Take care
+Each of these can make a rule look safer than it is, and none of them panics.
+- **A rule that's never met overlaps every rule,** whatever outages are allowed, since it has no group
+  to show. A limit that puts the count out of reach gives such a rule. So check `losses_survived()` too
+  before you rely on an overlap.
+- **A member who is fixed as present can't be lost.** They're no longer part of the rule, so no outage
+  hits them, and `overlap` doesn't count them as shared. "The chair, and a majority of a, b and c"
+  survives no loss, but with the chair present it survives one. Ask before you fix anyone as present.
+- **Fixing or substituting a name that the rule doesn't mention changes nothing.** That includes a
+  member who has already been fixed. So `with_absent(["B"])` leaves b up. Check names against
+  `members()`.
+- **A member who is listed twice in a vote has two seats.** So a and b are enough for
+  `at_least(3, members(["a", "b", "b", "c"]))`, though `members()` lists b once. Drop the repeats when
+  you join two lists.
+- **Limits for two kinds each pick their own members.** `all_of` two rules from `spread_at_least`
+  doesn't say that the same `count` members of a group keep both limits.
+- **A layout is taken as you wrote it.** Check it with `unplaced`, as the example in
+  [Members who fail together](#members-who-fail-together) does.
+
+## Building rules and asking about them
 A member is a name, compared exactly. A group is a list of names, in which order, repeats and
 strangers make no difference.
 
@@ -62,23 +138,31 @@ strangers make no difference.
 Rules, overlaps and the answers below can all be printed, as in `"{reads.overlap(writes)}"`. Names
 print just as they are, even with commas in them, so the text is only for people to read.
 
-## Take care
-Each of these can make a rule look safer than it is, and none of them panics.
-- **A rule that's never met overlaps every rule,** whatever outages are allowed, since it has no group
-  to show. A limit that puts the count out of reach gives such a rule. So check `losses_survived()` too
-  before you rely on an overlap.
-- **A member who is fixed as present can't be lost.** They're no longer part of the rule, so no outage
-  hits them, and `overlap` doesn't count them as shared. "The chair, and a majority of a, b and c"
-  survives no loss, but with the chair present it survives one. Ask before you fix anyone as present.
-- **Fixing or substituting a name that the rule doesn't mention changes nothing.** That includes a
-  member who has already been fixed. So `with_absent(["B"])` leaves b up. Check names against
-  `members()`.
-- **A member who is listed twice in a vote has two seats.** So a and b are enough for
-  `at_least(3, members(["a", "b", "b", "c"]))`, though `members()` lists b once. Drop the repeats when
-  you join two lists.
-- **Limits for two kinds each pick their own members.** `all_of` two rules from `spread_at_least`
-  doesn't say that the same `count` members of a group keep both limits.
-- **A layout is taken as you wrote it.** Check it with `unplaced`, as the next example does.
+### What's proved about building a rule
+- Each way of building, substituting and fixing gives a rule that's met just as the tables say, and
+  `accepts` gives that answer.
+- Substituting or fixing names that a rule doesn't mention gives a rule that's `==` to it.
+- `members()` has just the names that the rule mentions, once each.
+- Adding members never makes a sufficient group insufficient.
+- The dual accepts exactly the groups whose loss stops the rule, and taking it twice gives a rule
+  that's `==` to the original.
+
+### What's proved about overlap and implication
+- Two rules are said to always overlap exactly when any group that meets one shares a member with any
+  that meets the other. Otherwise the two groups that are shown are each enough, share nobody and have
+  no member to spare. A rule that's never met passes this check, and the one despite outages too.
+- A majority, weighted or not, always overlaps itself if each of its seats does.
+- `implies` and `is_equivalent` always give the right answer.
+
+### What's proved about groups and losses
+- Each of the smallest groups is enough and has no member to spare, and every sufficient group
+  contains one. None is listed twice. The shortest come first, and those of one size are sorted.
+- Two rules have `==` lists of smallest groups exactly when they accept the same groups.
+- A rule that's said to survive n losses survives any n, and some n + 1 stop it.
+- `shortest_group()` meets the rule, and `shortest_blocking_group()` blocks it, with the fewest members
+  that can.
+- Every group that you're given, whether smallest, shortest, blocking or separate, is sorted and has
+  no name twice. So its size is its number of members, and you can compare it with `==`.
 
 ## Members who fail together
 A `Layout` lists domains, such as sites, racks or parties. An `Outage` is some domains and some single
@@ -143,6 +227,22 @@ asking about or allowing a kind that no domain has.
 
 A rule that's never met is stopped by the empty outage.
 
+### What's proved about outages
+- A rule is said to survive exactly when no allowed outage stops it. Otherwise the outage that's shown
+  is allowed and stops it, with the fewest domains and single members that can.
+- A rule that's said to survive n more domains or members survives any n more, and some n + 1 more stop
+  it. `:already_stopped` and `:unlimited` are given only when they're true.
+- Two rules are said to still overlap exactly when, after any allowed outage, their sufficient groups
+  always share a member who wasn't hit. Otherwise you're shown two sufficient groups, and an allowed
+  outage that hits everyone they share. Neither group has a member to spare, and the outage needs each
+  of its domains and members.
+- An outage that you're given names only the layout's domains, and both its lists are sorted, with no
+  name twice.
+- With an allowance of nothing, `more_members_survived` agrees with `losses_survived`, and
+  `overlap_despite` says `:always` exactly when `overlap` does.
+- `unplaced` returns exactly those of your names that no domain of the kind lists, sorted, with none
+  twice.
+
 ## No more than so many from one site
 `spread_at_least` takes a count, a list of names, a layout, a kind and a limit. Its smallest groups are
 those of that count of the listed members that have no more than the limit from any one domain of that
@@ -179,156 +279,52 @@ listed member who is in two domains of that kind.
 The result is an ordinary rule, made of votes, and just how it prints isn't promised. With a limit of
 0, `members()` leaves out those who are in a domain of the kind.
 
-## How large a rule can be
-There's no limit. `dual` is a single pass over the rule, and so is `accepts`, which looks through the
-group for each name. But the searches are exact, and on an awkward rule their time and memory grow
-exponentially, so don't run them on rules from someone you don't trust. These times are from
-bench/main.stet.
-
-| Rule | Overlap with itself | Losses |
-|-|-|-|
-| A majority of 101, 11 sites of 11, or 100 members or sites with uneven weights | under 1 ms | under 1 ms |
-| Any row and any column of a 7 by 7 grid | under 1 ms | under 1 ms |
-| A majority of 36 uneven weights, and also of the same members' 12 sites | under 1 ms | under 1 ms |
-| A majority of 33 uneven weights, or else of the same members' 11 sites | under 1 ms | 2 s |
-| Exactly half of 24 large, uneven weights | 1 s | under 1 ms |
-| That grid's rule, written out as its 49 groups | 0.4 s | 3 s and 0.5 GB |
-
-The last three are awkward, and a few more members multiply their times. They aren't the only such
-rules. Take care beyond about 30 members in these cases:
-- Those with uneven weights also sit in sites or committees, whether in one rule or in two that you
-  compare.
-- You ask about the losses, outages or overlap of a rule that's written out as a list of overlapping
-  groups. Losses took 2 s for 50 drawn groups of 30 members, and had no answer in 8 s for 100 groups of
-  40 members, or a thousand groups of 25. The 81 groups of a 9 by 9 grid use up the memory. Where you
-  can, write such a rule by its parts, as "any row, and any column".
-- Many votes share members, and the question can't be answered by one of them alone. The losses of a
-  store that needs every shard are quick, but its shortest group isn't, and nor are the losses of one
-  that needs most of its shards.
-
-| Rule | Smallest groups | Time to list them |
-|-|-|-|
-| The chair, or the chair and a majority of 100 uneven weights | 1 | 1 ms |
-| A row and a column of a 20 by 20 grid, written out | 400 | 5 ms |
-| Any 999 of 1,000 | 1,000 | 0.2 s and 0.1 GB |
-| Any 98 of 100 | 4,950 | 2 s and 0.5 GB |
-| A list of 5,000 drawn groups, of 10 to 30 members each | 4,999 | 0.2 s |
-| A majority of 21 | 352,716 | 2 s and 0.8 GB |
-
-So a written list is practical up to about ten thousand groups. Groups that are few but long are
-practical up to about two thousand groups of two thousand members, as any 1,999 of 2,000 take 1 s and
-0.5 GB. Past about four thousand groups, long ones cost far more, and any 148 of 150 take over 2 GB.
-
-These times are from bench/outages.stet. Each vote needs more than two thirds, except within a site of
-three or a shard, which needs a majority. One domain of each kind is allowed, and two members.
-
-| Rule and layout | Survival | How many more | Overlap with itself | The same, with 8 members |
-|-|-|-|-|-|
-| 45 servers in sites and racks, or 100 uneven weights in 25 parties | under 1 ms | 2 ms | under 1 ms | 1 ms |
-| 1,000 servers in 10 sites and 100 racks | 20 ms | 1 s | 20 ms | 20 ms |
-| All of 1,000 shards of nine, on 200 servers in 50 racks | 20 ms | 40 ms | 1.5 s | 30 ms |
-| A vote of 50 sites of 3, with uneven weights | under 1 ms | 1 s | under 1 ms | 0.4 s |
-| A vote of 45 uneven weights, and also of the same members' 15 sites | under 1 ms | 1 ms | under 1 ms | 3 ms |
-| A vote of 7 sites of 7, with 7 feeds that cross them | 6 ms | 20 ms | 0.2 s | 1 ms |
-| The same, with 11 of each | 25 ms | 1.5 s | 60 ms | 45 s and 2 GB |
-
-So a single vote is practical up to about a thousand members, and a vote of separate sites up to about
-a hundred, or fifty if domains cross the sites. For losses, survival and how many more, a store that
-needs every shard is practical with thousands of shards, if each is a single vote or has up to 16
-servers. A question takes longest where the allowance is close to what the rule can bear, and asking how
-many more always goes there. The last row is awkward, as is any rule that's awkward above, and so is the
-overlap of several votes by uneven weight that share members. Domains that have none of a rule's members
-cost little.
-
-These times are from bench/spread.stet, for rules that `spread_at_least` builds. Each needs a majority
-of the servers. A blank wasn't timed there, and may take minutes and many gigabytes.
-
-| Servers | Limit | Survival | Losses | Overlap with itself or a plain majority | With itself, needing one fewer | Overlap despite one member | How many more members, after a rack |
-|-|-|-|-|-|-|-|-|
-| 5 sites of 9 | 5 | under 1 ms | under 1 ms | under 1 ms | under 1 ms | 5 ms | 30 ms |
-| 3 sites of 15 | 10 | under 1 ms | under 1 ms | under 1 ms | 1 ms | 10 ms | 0.2 s |
-| 2 sites of 25 | 20 | 1 ms | under 1 ms | under 1 ms | 2 ms | 0.5 s | 0.7 s |
-| 10 sites of 10 | 6 | 1 ms | under 1 ms | under 1 ms | 5 ms | 4 s | 5 s |
-| 10 sites of 20 | 12 | 5 ms | 1 ms | under 1 ms | 50 ms | | |
-| 2 sites of 100 | 60 | 40 ms | 4 ms | 3 ms | 0.3 s | | |
-| 10 sites of 100 | 60 | 0.6 s | 30 ms | 12 ms | | | |
-
-So a rule with a limit is practical up to about fifty members for questions about outages, and a
-thousand for losses. Its overlap with a plain count, or with a limit or majorities on the same sites, is
-practical up to about three hundred. Beyond that, it's only slow to show two separate groups, which took
-30 s for a thousand. Its smallest groups can be as many as a majority's. Building it takes 7 ms for a
-thousand members, but it names each member of a domain that's over the limit `limit` times, so large
-domains with large limits cost most.
-
-Comparing it with a vote by uneven weights is awkward, and so is comparing two rules whose limits are for
-kinds that cross, so take care beyond about 30 members. For 45 servers in sites, it takes up to 5 s
-against three feeds, and far longer against nine.
-
-## What's proved
-These hold for all rules, groups and layouts. They don't say how long a call takes, or that it won't run
-out of memory or stack. They take your layout as you wrote it, so they don't catch a mistyped member or
-kind in a domain. And they rely on what Stet's standard library claims of its sets and sorts.
-- Each way of building, substituting and fixing gives a rule that's met just as the tables say, and
-  `accepts` gives that answer.
-- Substituting or fixing names that a rule doesn't mention gives a rule that's `==` to it.
-- `members()` has just the names that the rule mentions, once each.
-- Adding members never makes a sufficient group insufficient.
-- The dual accepts exactly the groups whose loss stops the rule, and taking it twice gives a rule
-  that's `==` to the original.
-- Two rules are said to always overlap exactly when any group that meets one shares a member with any
-  that meets the other. Otherwise the two groups that are shown are each enough, share nobody and have
-  no member to spare. A rule that's never met passes this check, and the one despite outages too.
-- A majority, weighted or not, always overlaps itself if each of its seats does.
-- Each of the smallest groups is enough and has no member to spare, and every sufficient group
-  contains one. None is listed twice. The shortest come first, and those of one size are sorted.
-- Two rules have `==` lists of smallest groups exactly when they accept the same groups.
-- A rule that's said to survive n losses survives any n, and some n + 1 stop it.
-- `shortest_group()` meets the rule, and `shortest_blocking_group()` blocks it, with the fewest members
-  that can.
-- `implies` and `is_equivalent` always give the right answer.
-- Every group that you're given, whether smallest, shortest, blocking or separate, is sorted and has
-  no name twice. So its size is its number of members, and you can compare it with `==`.
-- A rule is said to survive exactly when no allowed outage stops it. Otherwise the outage that's shown
-  is allowed and stops it, with the fewest domains and single members that can.
-- A rule that's said to survive n more domains or members survives any n more, and some n + 1 more stop
-  it. `:already_stopped` and `:unlimited` are given only when they're true.
-- Two rules are said to still overlap exactly when, after any allowed outage, their sufficient groups
-  always share a member who wasn't hit. Otherwise you're shown two sufficient groups, and an allowed
-  outage that hits everyone they share. Neither group has a member to spare, and the outage needs each
-  of its domains and members.
-- `unplaced` returns exactly those of your names that no domain of the kind lists, sorted, with none
-  twice.
-- An outage that you're given names only the layout's domains, and both its lists are sorted, with no
-  name twice.
-- With an allowance of nothing, `more_members_survived` agrees with `losses_survived`, and
-  `overlap_despite` says `:always` exactly when `overlap` does.
+### What's proved about a limit
 - The smallest groups of a rule from `spread_at_least` are exactly the groups of `count` listed members
   that have no more than `limit` from any one domain of the kind.
 - A group that meets such a rule has at least `count - limit` listed members outside any one domain of
   the kind.
-- No sum of weights overflows. Given enough time, memory and stack, each search ends, and doesn't panic
-  except in the check for a kind that no domain has.
 
-## What's checked at run time
-A negative weight, count or threshold panics where it's given, and so do two domains with one name and
-a kind that's given twice. `unplaced` and each question about outages first check their kinds, so they
-never answer for one that no domain has. `spread_at_least` checks for each of its mistakes, even where the rule would be
-settled. Tests try each.
+## How large a rule can be
+There's no limit on members or on work. `dual` is a single pass over the rule, and so is `accepts`, which
+looks through the group for each name. But the searches are exact, and on an awkward rule their time and
+memory grow exponentially, so don't run them on rules from someone you don't trust.
+[bench/README.md](bench/README.md) has the times behind these sizes.
 
-## What's only tested
-- That `members()` lists names in the order in which they first appear.
-- Just how a rule is simplified as it's built, and so which of the names that you gave it still
-  mentions, such as those in a seat of weight 0. The proofs cover this only in part.
-- How rules and answers print.
-- That layouts, allowances, kinds and calls of `spread_at_least` with no mistake in them are accepted.
-- That repeats and strangers in a domain don't change which of several equally good outages is shown.
-- Speed, on drawn families of rules with far too many groups to try: weighted sites, head counts
-  beside sites or stakes, several ways to pass, and the same stakes in another unit. For outages,
-  they're racks under a head count, parties under stakes, weighted sites and stores of shards. With a
-  limit, they're uneven sites in any order, against a plain count or another limit. For smallest groups,
-  they're written lists, and rules with a huge part that never matters.
+**Overlap and losses** are quick for a majority of a hundred members or sites, even with uneven weights.
+Take care beyond about 30 members in these cases, which aren't the only awkward ones:
+- Those with uneven weights also sit in sites or committees, whether in one rule or in two that you
+  compare.
+- A vote needs exactly half of some large, uneven weights. Its overlap takes a second at 24 members.
+- You ask about the losses, outages or overlap of a rule that's written out as a list of overlapping
+  groups. The 81 groups of a 9 by 9 grid use up the memory. Where you can, write such a rule by its
+  parts, as "any row, and any column".
+- Many votes share members, and the question can't be answered by one of them alone. The losses of a
+  store that needs every shard are quick, but its shortest group isn't, and nor are the losses of one
+  that needs most of its shards.
 
-The tests also compare the answers with a plain model that tries every group of six people. Its
-rules are drawn at random, with weights from 0 to the largest Int, and with limits, duals,
-substitutions and fixed members at any level. For outages, it tries every one that a drawn layout of up
-to five domains allows.
+**Smallest groups** can be very many, and a majority of 21 has 352,716. A written list is practical up to
+about ten thousand groups. Groups that are few but long are practical up to about two thousand groups of
+two thousand members. Past about four thousand groups, long ones cost far more, and any 148 of 150 take
+over 2 GB.
+
+**Outages** are practical for a single vote up to about a thousand members, and for a vote of separate
+sites up to about a hundred, or fifty if domains cross the sites. For losses, survival and how many more,
+a store that needs every shard is practical with thousands of shards, if each is a single vote or has up
+to 16 servers. A question takes longest where the allowance is close to what the rule can bear, and
+asking how many more always goes there. Any rule that's awkward above is awkward here too, and so is the
+overlap of several votes by uneven weight that share members. Domains that have none of a rule's members
+cost little.
+
+**A rule with a limit** is practical up to about fifty members for questions about outages, and a
+thousand for losses. Its overlap with a plain count, or with a limit or majorities on the same sites, is
+practical up to about three hundred. Beyond that, it's only slow to show two separate groups. Its
+smallest groups can be as many as a majority's. It names each member of a domain that's over the limit
+`limit` times, so large domains with large limits cost most. Comparing it with a vote by uneven weights
+is awkward, and so is comparing two rules whose limits are for kinds that cross, so take care beyond
+about 30 members.
+
+## Working on the package
+In the package's folder, `stet test` runs the tests and `stet prove` checks the proofs. Start reading at
+quorum.stet, which says what each folder of source is for. [NOTES.md](NOTES.md) has the rules that any
+change must keep.

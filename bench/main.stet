@@ -1,4 +1,4 @@
-// Times the package on the rules that README.md gives times for.
+// Times the package on the rules that bench/README.md gives times for.
 import quorum { Rule, Seat, all_of, any_of, majority, member, members }
 import random
 import ./helpers { numbered, time }

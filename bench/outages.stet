@@ -1,4 +1,4 @@
-// Times the questions about outages that README.md gives times for.
+// Times the questions about outages that bench/README.md gives times for.
 import quorum { Allowance, Layout, Rule, Seat, all_of, at_least, members }
 import random
 import ./helpers { domains, numbered, time }

@@ -1,4 +1,4 @@
-// Times the rules with a limit for each site that README.md gives times for.
+// Times the rules with a limit for each site that bench/README.md gives times for.
 import quorum { Allowance, Layout, spread_at_least }
 import ./helpers { domains, numbered, time }
 
