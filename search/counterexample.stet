@@ -66,8 +66,6 @@ fn CounterexampleSearch.find_with_helpers(
 
   prove every group: List<Text> {
     if meets(premise, group) { meets(premise, group + helpers) }
-  } by {
-    more_is_enough(premise, group, group + helpers)
   }
 
   group = try @find(premise.with_present(helpers), goal)
@@ -89,12 +87,6 @@ fn CounterexampleSearch.find_without_spoilers(
   claim settles(premise, goal, result)
   claim terminates
   decreases (mention_count(premise) + mention_count(goal), 0)
-
-  prove every group: List<Text> {
-    if meets(goal, all_but(group, spoilers)) { meets(goal, group) }
-  } by {
-    more_is_enough(goal, all_but(group, spoilers), group)
-  }
 
   group = try @find(premise, goal.with_absent(spoilers))
   proof more_is_enough(goal, group, all_but(group, spoilers))
